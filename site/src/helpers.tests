@@ -1,0 +1,9 @@
+import ./wood { Profile, Section, Thickness }
+
+pub fn even_bar(thickness: Thickness) -> Profile { List.filled(wood.section_count, thickness) }
+
+pub fn shaved_at(profile: Profile, cuts: [Section]) -> Profile {
+  var left: Profile = profile
+  for cut in cuts { left = wood.shaved(left, cut) }
+  left
+}

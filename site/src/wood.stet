@@ -1,0 +1,55 @@
+// A bar's thickness along its length, and what one shaving takes from it.
+must not panic
+
+// The count is odd, so that one section lies in the very middle.
+pub const section_count = 29
+pub const middle: Section = section_count / 2
+
+// Thickness is counted in whole shavings.
+pub const safe_minimum = 30
+pub const full_thickness = 100
+pub const shaving_mm = 0.25
+
+pub type Section = Int where 0 <= it < section_count
+
+// No code can make a bar that is too thin, because this type has no such value.
+pub type Thickness = Int where safe_minimum <= it <= full_thickness
+pub type Profile = List<Thickness> where it.size == section_count
+
+// The blade is flat for two sections on each side of its center, and then curves away for three
+// more. A narrow blade would leave slots, where this one leaves an arch.
+pub const flat_reach = 2
+pub const blade_reach = 5
+const blade_slope = 8
+
+pub fn can_shave(profile: Profile, center: Section) -> Bool { profile[center] > safe_minimum }
+
+// The blade's curved edges only meet wood once its center has sunk into a hollow.
+fn is_under_blade(profile: Profile, center: Section, section: Section) -> Bool {
+  distance = (section - center).abs()
+  if distance <= flat_reach { return true }
+  clearance = (distance - flat_reach) * blade_slope
+  distance <= blade_reach and profile[section] >= profile[center] + clearance
+}
+
+// What's left of the bar after one shaving.
+pub fn shaved(profile: Profile, center: Section) -> Profile {
+  claim every i in 0..section_count { result[i] == profile[i] or result[i] == profile[i] - 1 }
+  claim every i in 0..section_count {
+    if (i - center).abs() > blade_reach { result[i] == profile[i] }
+  }
+
+  claim if profile[center] > safe_minimum {
+    result[center] == profile[center] - 1
+  } else {
+    result == profile
+  }
+
+  if not can_shave(profile, center) { return profile }
+  List.filled_by(section_count, i => thickness_left(profile, center, i))
+}
+
+fn thickness_left(profile: Profile, center: Section, section: Section) -> Thickness {
+  is_cut = can_shave(profile, section) and is_under_blade(profile, center, section)
+  if is_cut { profile[section] - 1 } else { profile[section] }
+}
