@@ -1,0 +1,72 @@
+// How far a bar is from being in tune.
+import ./notes { Note }
+import ./vibration { Mode }
+import ./wood { Profile }
+
+// Makers tune a bar's overtones to 4 and 10 times its main note. A tone may miss by its allowance,
+// which is in cents, or hundredths of a semitone.
+pub table Tone | label: Str        | ratio: Int | allowance: Int {
+  main         | "Main note"       | 1          | 8
+  first        | "First overtone"  | 4          | 20
+  second       | "Second overtone" | 10         | 30
+}
+
+// No bar comes near this, which is ten octaves.
+const farthest = 12_000
+
+// Sharp is above zero, and flat is below.
+pub type Cents = Int where -farthest <= it <= farthest
+
+// How far each tone is from its goal.
+pub data Offsets { main: Cents, first: Cents, second: Cents }
+
+pub fn Offsets.of_tone(self, tone: Tone) -> Cents {
+  match tone {
+    :main => @main
+    :first => @first
+    :second => @second
+  }
+}
+
+pub fn Offsets.is_true(self, tone: Tone) -> Bool { @of_tone(tone).abs() <= tone.allowance }
+
+pub fn Offsets.is_in_tune(self) -> Bool {
+  @is_true(:main) and @is_true(:first) and @is_true(:second)
+}
+
+// The tuning error is the sum of the squares of the cents by which the tones overstep their
+// allowances. It's a whole number, so that two cuts always compare exactly.
+pub fn Offsets.error(self) -> Int {
+  claim result >= 0
+  claim (result == 0) == @is_in_tune()
+
+  @squared_excess(:main) + @squared_excess(:first) + @squared_excess(:second)
+}
+
+fn Offsets.squared_excess(self, tone: Tone) -> Int {
+  excess = max(@of_tone(tone).abs() - tone.allowance, 0)
+  excess * excess
+}
+
+// The tuning error as the page shows it. It's rounded up, so only a bar that's in tune reads 0.
+pub fn Offsets.error_cents(self) -> Int {
+  F64(@error()).sqrt().ceil().to_int_clamped(0, 2 * farthest)
+}
+
+// An overtone's goal follows the bar's own main note, since it's the gap between them that gives
+// the sound its color.
+pub fn exact_cents(note: Note, modes: [Mode], tone: Tone) -> F64 {
+  goal = if tone == :main { note.hertz } else { modes[0].hertz * F64(tone.ratio) }
+  1200.0 * (modes[Int(tone)].hertz / goal).log2()
+}
+
+pub fn offsets(note: Note, profile: Profile) -> Offsets {
+  modes = vibration.modes(profile, note.length_mm)
+  Offsets {
+    main: whole_cents(exact_cents(note, modes, :main)),
+    first: whole_cents(exact_cents(note, modes, :first)),
+    second: whole_cents(exact_cents(note, modes, :second)),
+  }
+}
+
+fn whole_cents(cents: F64) -> Cents { cents.round().to_int_clamped(-farthest, farthest) }
