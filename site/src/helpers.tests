@@ -1,3 +1,5 @@
+import ./advice
+import ./notes { Note }
 import ./wood { Profile, Section, Thickness }
 
 pub fn even_bar(thickness: Thickness) -> Profile { List.filled(wood.section_count, thickness) }
@@ -6,4 +8,10 @@ pub fn shaved_at(profile: Profile, cuts: [Section]) -> Profile {
   var left: Profile = profile
   for cut in cuts { left = wood.shaved(left, cut) }
   left
+}
+
+pub fn tuned_by_advice(note: Note) -> Profile {
+  var profile: Profile = note.blank()
+  while advice.suggested_cut(note, profile) is some(cut) { profile = wood.shaved(profile, cut) }
+  profile
 }

@@ -6,9 +6,9 @@ import ./wood { Profile }
 // Makers tune a bar's overtones to 4 and 10 times its main note. A tone may miss by its allowance,
 // which is in cents, or hundredths of a semitone.
 pub table Tone | label: Str        | ratio: Int | allowance: Int {
-  main         | "Main note"       | 1          | 8
-  first        | "First overtone"  | 4          | 20
-  second       | "Second overtone" | 10         | 30
+  main         | "Main note"       | 1          | 10
+  first        | "First overtone"  | 4          | 25
+  second       | "Second overtone" | 10         | 40
 }
 
 // No bar comes near this, which is ten octaves.

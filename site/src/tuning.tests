@@ -9,11 +9,11 @@ test "an even bar is sharp, and its overtones are flat" {
 }
 
 test "the error counts only what's past each allowance" {
-  expect Offsets { main: -8, first: 20, second: -30 }.error() == 0
-  missed = Offsets { main: 11, first: -24, second: 42 }
+  expect Offsets { main: -10, first: 25, second: -40 }.error() == 0
+  missed = Offsets { main: 13, first: -29, second: 52 }
   expect missed.error() == 9 + 16 + 144
   expect missed.error_cents() == 13
-  expect Offsets { main: 9, first: 21, second: 0 }.error_cents() == 2
+  expect Offsets { main: 11, first: 26, second: 0 }.error_cents() == 2
 }
 
 test "every rough bar starts with all three tones out" {

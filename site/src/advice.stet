@@ -1,0 +1,44 @@
+// Which shaving to take next.
+import ./notes { Note }
+import ./tuning
+import ./wood { Profile, Section, section_count }
+
+fn error_after(note: Note, profile: Profile, center: Section) -> Int {
+  tuning.offsets(note, wood.shaved(profile, center)).error()
+}
+
+// The shaving that most reduces the tuning error, or none if no shaving reduces it. Each one is
+// tried in full, since an estimate could rank two close cuts wrongly.
+pub fn suggested_cut(note: Note, profile: Profile) -> Section? {
+  spec now = tuning.offsets(note, profile)
+  claim (result is none)
+    == every other in 0..section_count { error_after(note, profile, other) >= now.error() }
+  claim if result is some(cut) {
+    every other in 0..section_count {
+      error_after(note, profile, cut) <= error_after(note, profile, other)
+    }
+  }
+
+  // Nobody is told to spoil a finished bar, or to cut where the wood is too thin.
+  claim if now.is_in_tune() { result is none }
+  claim if result is some(cut) { profile[cut] > wood.safe_minimum }
+
+  var best: Section? = none
+  var least = tuning.offsets(note, profile).error()
+  for center in 0..section_count {
+    invariant every tried in 0..center { least <= error_after(note, profile, tried) }
+    invariant if best is some(cut) {
+      least == error_after(note, profile, cut) and least < now.error()
+    } else {
+      least == now.error()
+    }
+
+    error = error_after(note, profile, center)
+    if error < least {
+      best = center
+      least = error
+    }
+  }
+
+  best
+}
