@@ -1,0 +1,42 @@
+// The whole set, seen from above.
+import icons { Icon }
+import ./drawing
+import ./notes { Note }
+import ./workshop
+
+pub view Marimba() {
+  <div class="frame" role="group" aria-label="The marimba">
+    for note in Note.all { <Bar note={note}/> }
+  </div>
+}
+
+view Bar(note: Note) {
+  live offsets = workshop.offsets_of(note)
+  live state = if @offsets.is_in_tune() {
+    "in tune"
+  } else {
+    "{@offsets.error_cents().with_commas()} off"
+  }
+
+  // The wood goes from sawn gray to oiled red as it comes into tune.
+  live polish = 100 - min(@offsets.error_cents() / 20, 100)
+
+  <div class="slot" class.tuned={@offsets.is_in_tune()}>
+    <button
+      class="plain bar"
+      aria-label={note.label}
+      aria-pressed={note == workshop.note}
+      style.height="{note.length_mm * 100 / Note.c4.length_mm}%"
+      style.--polish="{@polish}%"
+      on.click={workshop.put_on_bench(note)}
+    >
+      <b>{note.label}</b>
+    </button>
+    <svg viewBox="0 50 {drawing.width} 150" aria-hidden="true">
+      <polygon points={drawing.outline(workshop.profile_of(note), _ => 0.0)}/>
+    </svg>
+    <small class="state">
+      if @offsets.is_in_tune() { <Icon name={icons.check}/> } {@state}
+    </small>
+  </div>
+}
