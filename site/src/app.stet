@@ -1,10 +1,14 @@
 import ./bench { Bench }
+import ./mallet
 import ./marimba { Marimba }
 import ./notes { Note }
+import ./speaker { Speaker, WebSpeaker }
 import ./workshop
 
+with Speaker = WebSpeaker {}
+
 view Page() {
-  <main class="dark">
+  <main class="dark" on.keydown={mallet.play_key(event)}>
     <header class="masthead">
       <h1>"Carve a Marimba"</h1>
       <p>"Eight rough bars that clunk. Shave their undersides until they sing."</p>
@@ -21,7 +25,9 @@ view Page() {
     <section class="band stage" aria-label="The set">
       <div>
         <h2>"Your marimba"</h2>
-        <p class="muted">"Click a bar to put it on the bench."</p>
+        <p class="muted">
+          "Play it at any time with the keys A to K. Click a bar to put it on the bench."
+        </p>
       </div>
       <Marimba/>
     </section>

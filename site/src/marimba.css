@@ -23,6 +23,7 @@
 
 .bar {
   --wood: color-mix(in oklab, #b84a1c var(--polish), #86705c);
+  position: relative;
   z-index: 1;
   display: grid;
   place-content: center;
@@ -46,6 +47,19 @@
 }
 .bar b { font: 600 1.15rem var(--font-heading); text-shadow: 0 1px 2px #0009 }
 .bar[aria-pressed="true"] { box-shadow: 0 0 0 2px var(--background), 0 0 0 4px var(--brass) }
+.bar kbd { min-width: 1.4rem; border: 0; background: #0005; color: inherit; box-shadow: none }
+
+.flash {
+  position: absolute;
+  inset: 0;
+  border-radius: inherit;
+  background: radial-gradient(closest-side, #ffe3a8cc, #ffc46633);
+  box-shadow: 0 0 22px #ffb65c99;
+  opacity: 0;
+  pointer-events: none;
+  animation: flash 0.5s ease-out;
+}
+@keyframes flash { from { opacity: 1 } }
 
 svg { width: 100%; margin-top: 4px; fill: #8a6a50 }
 .state { color: var(--muted-foreground); font-size: 0.75rem; white-space: nowrap }

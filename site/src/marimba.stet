@@ -1,6 +1,7 @@
 // The whole set, seen from above.
 import icons { Icon }
 import ./drawing
+import ./mallet
 import ./notes { Note }
 import ./workshop
 
@@ -12,6 +13,7 @@ pub view Marimba() {
 
 view Bar(note: Note) {
   live offsets = workshop.offsets_of(note)
+  live blows = mallet.blows[Int(note)]
   live state = if @offsets.is_in_tune() {
     "in tune"
   } else {
@@ -28,9 +30,17 @@ view Bar(note: Note) {
       aria-pressed={note == workshop.note}
       style.height="{note.length_mm * 100 / Note.c4.length_mm}%"
       style.--polish="{@polish}%"
-      on.click={workshop.put_on_bench(note)}
+      on.pointerdown={if event.button == 0 { mallet.strike(note) }}
+      on.click={
+        workshop.put_on_bench(note)
+
+        // A click that came from the keyboard had no pointer to strike the bar.
+        if event.click_count == 0 { mallet.strike(note) }
+      }
     >
       <b>{note.label}</b>
+      <kbd>{note.letter}</kbd>
+      if @blows > 0 { <span class="flash" key={@blows}></span> }
     </button>
     <svg viewBox="0 50 {drawing.width} 150" aria-hidden="true">
       <polygon points={drawing.outline(workshop.profile_of(note), _ => 0.0)}/>

@@ -1,0 +1,23 @@
+// Striking the bars.
+import ./notes { Note }
+import ./speaker { Speaker }
+import ./timbre
+import ./vibration
+import ./workshop
+
+// How often each bar has been struck. A bar's flash starts over when its count changes.
+pub var blows = List.filled(Note.all.size, 0)
+
+pub fn strike(note: Note, along: F64 = timbre.usual_spot) {
+  modes = vibration.modes(workshop.profile_of(note), note.length_mm)
+  Speaker.ring(timbre.struck(note, modes, along))
+  @blows[Int(note)] += 1
+}
+
+// The digits play too, for keyboards on which the letters aren't in a row.
+pub fn play_key(event: KeyEvent) {
+  if event.ctrl or event.meta or event.alt or event.repeat { return }
+  for i, note in Note.all {
+    if event.key.upper_ascii() == note.letter or event.code == "Digit{i + 1}" { strike(note) }
+  }
+}

@@ -1,0 +1,27 @@
+import test_tabs { css, open_tab }
+import ./visitor { SilentSpeaker, heard }
+
+with test_tabs, Speaker = SilentSpeaker {}
+
+test "each key strikes its own bar, and leaves the bench alone" {
+  tab = open_tab("/")
+  for key in each("asdfghjk", "12345678").chars { tab.press("{key}") }
+  expect heard() == Note.all.map(note => "rough {note.label}")
+  expect tab.texts(css(".summary h2")) == ["On the bench C4"]
+}
+
+test "a bar sounds once for a click, and once for Enter" {
+  tab = open_tab("/")
+  tab.click("G4")
+  tab.press_in("B4", "enter")
+  expect heard() == ["rough G4", "rough B4"]
+}
+
+test "a held key strikes once, and the browser's shortcuts don't strike" {
+  tab = open_tab("/")
+  tab.key_down("d")
+  tab.key_repeat("d")
+  tab.key_up("d")
+  tab.press("ctrl+a")
+  expect heard() == ["rough E4"]
+}
