@@ -38,3 +38,4 @@ b, strong, small { font-variant-numeric: tabular-nums }
 .summary h2 { font-size: 3rem; line-height: 1 }
 .summary b { font-size: 1.35rem }
 .summary.tuned b { color: var(--good) }
+.summary em { color: var(--bad); font-style: normal }

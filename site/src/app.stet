@@ -2,7 +2,10 @@ import ./bench { Bench }
 import ./mallet
 import ./marimba { Marimba }
 import ./notes { Note }
+import ./scraper
 import ./speaker { Speaker, WebSpeaker }
+import ./tools { Tools }
+import ./wood
 import ./workshop
 
 with Speaker = WebSpeaker {}
@@ -20,6 +23,7 @@ view Page() {
       <div class="band">
         <Summary/>
         <Bench/>
+        <Tools/>
       </div>
     </section>
     <section class="band stage" aria-label="The set">
@@ -35,11 +39,24 @@ view Page() {
 }
 
 view Summary() {
+  live thickness = workshop.profile[scraper.place]
+
   <div class="summary" class.tuned={workshop.offsets.is_in_tune()}>
     <h2><small>"On the bench "</small>{workshop.note.label}</h2>
     <p>
       <small>"Tuning error"</small>
       <b id="error">{workshop.offsets.error_cents().with_noun("cent", "cents")}</b>
+    </p>
+    <p>
+      <small>"Thickness at the scraper"</small>
+      <span id="thickness">
+        "{@thickness} shavings, "
+        if @thickness == wood.safe_minimum {
+          <em>"the minimum"</em>
+        } else {
+          "{(F64(@thickness) * wood.shaving_mm).to_fixed(2)} mm"
+        }
+      </span>
     </p>
   </div>
 }

@@ -1,5 +1,8 @@
-// The large picture of the bar on the bench.
+// The large picture of the bar on the bench. Its top is for striking, and its underside for
+// carving.
 import ./drawing
+import ./mallet
+import ./scraper { Curl }
 import ./wood
 import ./workshop
 
@@ -9,9 +12,67 @@ pub view Bench() {
     viewBox="0 0 {drawing.width} {drawing.height}"
     role="img"
     aria-label="The {workshop.note.label} bar, from the side"
+    on.pointerdown={press(event)}
+    on.pointermove={move(event)}
+    on.pointerup={scraper.release(event.id)}
+    on.pointercancel={scraper.release(event.id)}
   >
+    <Blade/>
     <Plank/>
+    for curl in scraper.curls { <FallingCurl curl={curl}/> }
   </svg>
+}
+
+fn press(event: PointerEvent) {
+  // On a Mac, a click with Ctrl opens a menu, and the button's release is never reported.
+  if event.button != 0 or event.ctrl { return }
+  if is_over_top(event) {
+    mallet.strike(workshop.note, along: along_of(event))
+  } else if not scraper.is_held {
+    scraper.press(event.id, drawing.section_at(along_of(event)))
+  }
+}
+
+fn move(event: PointerEvent) {
+  section = drawing.section_at(along_of(event))
+  if scraper.is_held {
+    scraper.drag(event.id, section)
+  } else if not is_over_top(event) {
+    scraper.move_to(section)
+  }
+}
+
+fn along_of(event: PointerEvent) -> F64 { drawing.along_at(event.x * drawing.width / event.width) }
+
+fn is_over_top(event: PointerEvent) -> Bool {
+  event.y * drawing.width / event.width < drawing.y_at(F64(wood.safe_minimum) / 2.0)
+}
+
+fn underside_at(section: wood.Section, thickness: Int) -> Text {
+  "translate({drawing.x_of(section)} {drawing.y_at(F64(thickness))})"
+}
+
+view Blade() {
+  <g
+    class="blade"
+    class.cutting={workshop.carver is not none}
+    transform={underside_at(scraper.place, workshop.profile[scraper.place])}
+  >
+    <rect class="handle" x="-13" y="22" width="26" height="38" rx="10"/>
+    <path class="steel" d="M -50 2 H 50 Q 76 3 98 20 Q 0 36 -98 20 Q -76 3 -50 2"/>
+    <circle class="rivet" cy="18" r="3.5"/>
+  </g>
+}
+
+view FallingCurl(curl: Curl) {
+  <g transform={underside_at(curl.section, curl.thickness)}>
+    <path
+      class="curl"
+      style.--drift="{curl.id * 53 % 140 - 70}px"
+      style.--spin="{curl.id * 197 % 600 - 300}deg"
+      d="M -16 -3 C 0 -14 17 -7 13 5 C 9 15 -6 12 -4 3 C -3 -3 6 -2 5 4"
+    />
+  </g>
 }
 
 view Plank() {

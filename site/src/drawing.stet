@@ -13,7 +13,13 @@ const point_count = section_count * 2
 // A place on the bar is given by how far along it is, from 0 at the left end to 1 at the right.
 pub fn x_at(along: F64) -> F64 { left + along * bar_length }
 
-pub fn center_of(section: Section) -> F64 { (F64(section) + 0.5) / F64(section_count) }
+pub fn along_at(x: F64) -> F64 { ((x - left) / bar_length).clamp(0.0, 1.0) }
+
+pub fn section_at(along: F64) -> Section {
+  (along * F64(section_count)).floor().to_int_clamped(0, section_count - 1)
+}
+
+pub fn x_of(section: Section) -> F64 { left + (F64(section) + 0.5) * section_width }
 
 pub fn y_at(shavings: F64) -> F64 { top + shavings * shaving_height }
 

@@ -1,7 +1,9 @@
 // What the page tests share.
+import test_tabs { BrowserTab, css }
 import ./notes { Note }
 import ./speaker { Speaker }
 import ./timbre { Partial }
+import ./wood
 
 pub data SilentSpeaker {}
 
@@ -24,4 +26,32 @@ fn name_of_pitch(hertz: F64) -> Text {
   }
 
   "other"
+}
+
+pub fn point_under(tab: BrowserTab, section: Int) {
+  tab.point_at(css("#bench"), 44.0 + 24.0 * F64(section), 200.0)
+}
+
+pub fn click_under(tab: BrowserTab, section: Int) {
+  point_under(tab, section)
+  tab.pointer_down()
+  tab.pointer_up()
+}
+
+// The heights of a drawn bar's corners, from left to right along its top and back along its
+// underside.
+pub fn heights(tab: BrowserTab, selector: Str) -> List<F64> {
+  points = tab.attribute(css(selector), "points") else panic("the shape has no points")
+  points.split(' ')
+    .list()
+    .map(point => point.cut(',').1?.to_float() else panic("a point is malformed"))
+}
+
+// Each section's thickness in shavings, measured from the picture on the bench.
+pub fn drawn_profile(tab: BrowserTab) -> List<wood.Thickness> {
+  y = heights(tab, "#bench .wood")
+  List.filled_by(
+    29,
+    i => ((y[y.size - 2 - 2 * i] - y[1 + 2 * i]) / 1.2).round().to_int_clamped(0, 999),
+  )
 }

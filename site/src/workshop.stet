@@ -2,7 +2,7 @@
 import ./carving { Carving }
 import ./notes { Note }
 import ./tuning { Offsets }
-import ./wood { Profile }
+import ./wood { Profile, Section }
 
 var carvings: List<Carving> = Note.all.map(bar => Carving(bar.blank()))
 
@@ -10,6 +10,14 @@ var carvings: List<Carving> = Note.all.map(bar => Carving(bar.blank()))
 pub var note = Note.c4
 pub live profile = profile_of(@note)
 pub live offsets = offsets_of(@note)
+pub live is_uncarved = @profile == @note.blank()
+pub live can_undo = @carvings[Int(@note)].can_undo()
+pub live can_redo = @carvings[Int(@note)].can_redo()
+
+// Whose stroke is under way. There's only one at a time, so each is a step of its own to undo.
+pub type Carver = hand | apprentice
+
+pub var carver: Carver? = none
 
 live all_offsets = Note.all.map(bar => tuning.offsets(bar, profile_of(bar)))
 pub live tuned_count = @all_offsets.count(found => found.is_in_tune())
@@ -17,4 +25,36 @@ pub live tuned_count = @all_offsets.count(found => found.is_in_tune())
 pub fn profile_of(bar: Note) -> Profile { @carvings[Int(bar)].profile }
 pub fn offsets_of(bar: Note) -> Offsets { @all_offsets[Int(bar)] }
 
-pub fn put_on_bench(bar: Note) { @note = bar }
+pub fn put_on_bench(bar: Note) {
+  if bar == @note { return }
+  end_stroke()
+  @note = bar
+}
+
+pub fn begin_stroke(who: Carver) {
+  end_stroke()
+  @carver = who
+}
+
+pub fn end_stroke() {
+  @carvings[Int(@note)].end_stroke()
+  @carver = none
+}
+
+// Returns false if the wood there is at the safe minimum.
+pub fn shave(center: Section) -> Bool { @carvings[Int(@note)].shave(center) }
+
+pub fn undo() {
+  end_stroke()
+  @carvings[Int(@note)].undo()
+}
+
+pub fn redo() {
+  end_stroke()
+  @carvings[Int(@note)].redo()
+}
+
+pub fn start_over() {
+  end_stroke()
+  @carvings[Int(@note)].start_over(@note.blank())
+}

@@ -1,0 +1,83 @@
+import test_tabs { css, open_tab, wait }
+import ./helpers { shaved_at }
+import ./notes { Note }
+import ./visitor { SilentSpeaker, click_under, drawn_profile, heard, point_under }
+
+with test_tabs, Speaker = SilentSpeaker {}
+
+test "a click under the bar takes one shaving, and taps the bar" {
+  tab = open_tab("/")
+  click_under(tab, 9)
+  wait(1s)
+  expect drawn_profile(tab) == shaved_at(Note.c4.blank(), [9])
+  expect Speaker.scrape.calls.size == 1 and heard().size == 1
+  left = Note.c4.blank()[9] - 1
+  expect tab.texts(css("#thickness")) == ["{left} shavings, {(F64(left) / 4.0).to_fixed(2)} mm"]
+}
+
+test "a click on top strikes the bar, and carves nothing" {
+  tab = open_tab("/")
+  tab.point_at(css("#bench"), 300.0, 66.0)
+  tab.pointer_down()
+  point_under(tab, 20)
+  tab.pointer_up()
+  expect heard() == ["rough C4"] and tab.is_disabled("Undo")
+}
+
+test "a drag there and back is one stroke to undo and redo" {
+  tab = open_tab("/")
+  point_under(tab, 10)
+  tab.pointer_down()
+  point_under(tab, 17)
+  wait(1s)
+  point_under(tab, 12)
+  tab.pointer_up()
+  carved = shaved_at(Note.c4.blank(), [10, 12, 14, 16, 14, 12])
+  expect drawn_profile(tab) == carved
+  tab.click("Undo")
+  expect drawn_profile(tab) == Note.c4.blank() and tab.is_disabled("Undo")
+  tab.click("Redo")
+  expect drawn_profile(tab) == carved and tab.is_disabled("Redo")
+}
+
+test "holding still digs to the safe minimum and no further" {
+  tab = open_tab("/")
+  point_under(tab, 14)
+  tab.pointer_down()
+  wait(10s)
+  tab.pointer_up()
+  expect drawn_profile(tab).min() == 30
+  expect tab.texts(css("#thickness")) == ["30 shavings, the minimum"]
+}
+
+test "each bar has its own history, and a fresh bar can be undone" {
+  tab = open_tab("/")
+  click_under(tab, 3)
+  tab.click("E4")
+  expect tab.is_disabled("Undo") and tab.is_disabled("Fresh bar")
+  tab.click("C4")
+  tab.click("Fresh bar")
+  expect drawn_profile(tab) == Note.c4.blank()
+  tab.click("Undo")
+  expect drawn_profile(tab) == shaved_at(Note.c4.blank(), [3])
+}
+
+test "a stroke doesn't carry over to another bar" {
+  tab = open_tab("/")
+  point_under(tab, 14)
+  tab.pointer_down()
+  tab.press_in("D4", "enter")
+  wait(1s)
+  point_under(tab, 24)
+  tab.pointer_up()
+  expect drawn_profile(tab) == Note.d4.blank()
+}
+
+test "a second finger doesn't carve, and an interrupted touch stops digging" {
+  tab = open_tab("/")
+  tab.finger_down(css("#bench"), 380.0, 200.0)
+  tab.finger_down(css("#bench"), 100.0, 200.0, finger: 2)
+  tab.cancel_touch()
+  wait(2s)
+  expect drawn_profile(tab) == shaved_at(Note.c4.blank(), [14])
+}
