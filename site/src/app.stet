@@ -4,6 +4,7 @@ import ./marimba { Marimba }
 import ./notes { Note }
 import ./scraper
 import ./speaker { Speaker, WebSpeaker }
+import ./tones { Tones }
 import ./tools { Tools }
 import ./wood
 import ./workshop
@@ -25,6 +26,7 @@ view Page() {
         <Bench/>
         <Tools/>
       </div>
+      <Tones/>
     </section>
     <section class="band stage" aria-label="The set">
       <div>

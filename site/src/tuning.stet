@@ -70,3 +70,21 @@ pub fn offsets(note: Note, profile: Profile) -> Offsets {
 }
 
 fn whole_cents(cents: F64) -> Cents { cents.round().to_int_clamped(-farthest, farthest) }
+
+// How many cents one shaving would move each tone against its goal, by section and then by tone.
+pub fn shifts(note: Note, profile: Profile) -> List<List<F64>> {
+  now = vibration.modes(profile, note.length_mm)
+  List.filled_by(wood.section_count, center => {
+    after = vibration.modes(wood.shaved(profile, center), note.length_mm)
+    Tone.all.map(tone => exact_cents(note, after, tone) - exact_cents(note, now, tone))
+  })
+}
+
+pub type Effect = helps | harms | harmless
+
+pub fn Offsets.effect(self, tone: Tone, shift: F64) -> Effect {
+  before = F64(@of_tone(tone))
+  after = (before + shift).abs()
+  if shift == 0.0 or (@is_true(tone) and after <= F64(tone.allowance)) { return :harmless }
+  if after < before.abs() { :helps } else { :harms }
+}

@@ -21,3 +21,15 @@ test "every rough bar starts with all three tones out" {
     expect Tone.all.all(tone => not offsets(note, note.blank()).is_true(tone))
   }
 }
+
+test "a shift helps only if it ends nearer the goal" {
+  found = Offsets { main: 15, first: 20, second: -100 }
+  expect [-20.0, -35.0, 1.0].map(shift => found.effect(:main, shift)) == [:helps, :harms, :harms]
+  expect [-30.0, 4.0, 6.0].map(shift => found.effect(:first, shift))
+    == [:harmless, :harmless, :harms]
+  expect [5.0, 0.0, -5.0].map(shift => found.effect(:second, shift)) == [:helps, :harmless, :harms]
+}
+
+test "shaving an end raises the main note" {
+  expect shifts(:c4, even_bar(100))[each(0, 28)][0] > 0.0
+}

@@ -2,6 +2,7 @@
 import ./carving { Carving }
 import ./notes { Note }
 import ./tuning { Offsets }
+import ./vibration
 import ./wood { Profile, Section }
 
 var carvings: List<Carving> = Note.all.map(bar => Carving(bar.blank()))
@@ -9,6 +10,7 @@ var carvings: List<Carving> = Note.all.map(bar => Carving(bar.blank()))
 // The bar on the bench.
 pub var note = Note.c4
 pub live profile = profile_of(@note)
+pub live modes = vibration.modes(@profile, @note.length_mm)
 pub live offsets = offsets_of(@note)
 pub live is_uncarved = @profile == @note.blank()
 pub live can_undo = @carvings[Int(@note)].can_undo()
