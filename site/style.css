@@ -39,3 +39,4 @@ b, strong, small { font-variant-numeric: tabular-nums }
 .summary b { font-size: 1.35rem }
 .summary.tuned b { color: var(--good) }
 .summary em { color: var(--bad); font-style: normal }
+.listen { display: flex; gap: 0.4rem }

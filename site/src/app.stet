@@ -60,5 +60,9 @@ view Summary() {
         }
       </span>
     </p>
+    <div class="listen">
+      <button class="small" on.click={mallet.strike(workshop.note)}>"Strike"</button>
+      <button class="small" on.click={mallet.play_goal()}>"Hear the goal"</button>
+    </div>
   </div>
 }

@@ -11,7 +11,15 @@ svg { display: block; width: 100%; user-select: none; touch-action: none; cursor
 .handle { fill: #4b3222; stroke: #7b5a40 }
 .rivet { fill: var(--brass) }
 
+.mallet { pointer-events: none }
+.mallet line { stroke: #d8b98a; stroke-width: 5; stroke-linecap: round }
+.mallet circle { fill: #4b93a8 }
+.mallet path { fill: none; stroke: #9bd3e2; stroke-opacity: 0.6 }
+.swinging { animation: rebound 0.3s ease-out }
+@keyframes rebound { from { translate: 0 20px } }
+
 .curl {
+  pointer-events: none;
   fill: none;
   stroke: #f6c48f;
   stroke-width: 3;

@@ -1,6 +1,7 @@
 // The large picture of the bar on the bench. Its top is for striking, and its underside for
 // carving.
 import ./drawing
+import ./flex
 import ./mallet
 import ./scraper { Curl }
 import ./wood
@@ -19,6 +20,7 @@ pub view Bench() {
   >
     <Blade/>
     <Plank/>
+    <Mallet/>
     for curl in scraper.curls { <FallingCurl curl={curl}/> }
   </svg>
 }
@@ -37,7 +39,9 @@ fn move(event: PointerEvent) {
   section = drawing.section_at(along_of(event))
   if scraper.is_held {
     scraper.drag(event.id, section)
-  } else if not is_over_top(event) {
+  } else if is_over_top(event) {
+    mallet.aim(along_of(event))
+  } else {
     scraper.move_to(section)
   }
 }
@@ -64,6 +68,18 @@ view Blade() {
   </g>
 }
 
+view Mallet() {
+  live blows = mallet.blows[Int(workshop.note)]
+
+  <g transform="translate({drawing.x_at(mallet.spot)} {drawing.top - 34.0})">
+    <g class="mallet" class.swinging={@blows > 0} key={@blows}>
+      <line x2="150" y2="-22"/>
+      <circle r="15"/>
+      <path d="M -8 -12 Q -1 0 -5 14 M 0 -15 Q 7 0 3 14 M -14 -5 Q -9 2 -11 10"/>
+    </g>
+  </g>
+}
+
 view FallingCurl(curl: Curl) {
   <g transform={underside_at(curl.section, curl.thickness)}>
     <path
@@ -76,7 +92,7 @@ view FallingCurl(curl: Curl) {
 }
 
 view Plank() {
-  live outline = drawing.outline(workshop.profile, _ => 0.0)
+  live outline = drawing.outline(workshop.profile, at => flex.sag(at))
 
   <defs>
     <linearGradient id="padauk" gradientUnits="userSpaceOnUse" x1="0" y1="50" x2="0" y2="190">
@@ -90,10 +106,10 @@ view Plank() {
   <g clip-path="url(#plank)">
     for depth in 4..wood.full_thickness by 7 {
       seed = F64(depth) * 0.045 + F64(workshop.note.length_mm)
-      <polyline class="grain" points={drawing.grain(F64(depth), seed, _ => 0.0)}/>
+      <polyline class="grain" points={drawing.grain(F64(depth), seed, at => flex.sag(at))}/>
     }
   </g>
-  <polyline class="limit" points={drawing.line_at(F64(wood.safe_minimum), _ => 0.0)}/>
+  <polyline class="limit" points={drawing.line_at(F64(wood.safe_minimum), at => flex.sag(at))}/>
   <text class="limit-label" x={drawing.left + 10.0} y={drawing.y_at(F64(wood.safe_minimum)) - 7.0}>
     "safe minimum"
   </text>

@@ -1,18 +1,36 @@
 // Striking the bars.
+import ./flex
 import ./notes { Note }
 import ./speaker { Speaker }
 import ./timbre
+import ./tuning { Tone }
 import ./vibration
 import ./workshop
 
 // How often each bar has been struck. A bar's flash starts over when its count changes.
 pub var blows = List.filled(Note.all.size, 0)
 
+// How far along the bar on the bench the mallet is.
+pub var spot = timbre.usual_spot
+
+pub fn aim(along: F64) { @spot = along }
+
 pub fn strike(note: Note, along: F64 = timbre.usual_spot) {
   modes = vibration.modes(workshop.profile_of(note), note.length_mm)
   Speaker.ring(timbre.struck(note, modes, along))
   @blows[Int(note)] += 1
+  if note == workshop.note {
+    @spot = along
+    flex.show_blow(along)
+  }
 }
+
+pub fn play_alone(tone: Tone) {
+  Speaker.ring([timbre.alone(workshop.modes[Int(tone)])])
+  flex.show_alone(tone)
+}
+
+pub fn play_goal() { Speaker.ring(timbre.goal(workshop.note)) }
 
 // The digits play too, for keyboards on which the letters aren't in a row.
 pub fn play_key(event: KeyEvent) {

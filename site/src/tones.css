@@ -8,9 +8,11 @@ small { color: var(--muted-foreground); font-size: 0.78rem }
 .tone-second { --tone: #c7a4f5 }
 
 .line { display: flex; justify-content: space-between; align-items: baseline; gap: 0.4rem; white-space: nowrap }
+.name { display: block; width: 100%; padding: 2px 0; cursor: pointer }
+.name:hover { filter: brightness(1.2) }
 .name b { color: var(--tone) }
 
-svg { display: block; width: 100% }
+.chart { display: block; width: 100% }
 .cursor { fill: #ffffff14 }
 .axis { stroke: #ffffff26 }
 .shift { fill: currentColor; opacity: 0.85 }

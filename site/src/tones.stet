@@ -1,5 +1,8 @@
 // A row for each of the bar's three tones: what it is, what a shaving would do to it, and a gauge.
+import icons { Icon }
 import ./drawing
+import ./flex { ModePicture }
+import ./mallet
 import ./scraper
 import ./tuning { Cents, Tone }
 import ./wood
@@ -28,12 +31,17 @@ pub view Tones() {
 }
 
 view Name(tone: Tone) {
-  <div class="name">
+  <button
+    class="plain name"
+    aria-label="Hear the {tone.label.lower_ascii()}"
+    on.click={mallet.play_alone(tone)}
+  >
     <span class="line">
-      <b>{tone.label}</b>
+      <b><Icon name={icons.volume_2}/>" {tone.label}"</b>
       <small class="hertz">"{workshop.modes[Int(tone)].hertz.to_fixed(0)} Hz"</small>
     </span>
-  </div>
+    <ModePicture tone={tone}/>
+  </button>
 }
 
 // Each column stands under the section that it's about.

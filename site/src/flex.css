@@ -1,0 +1,2 @@
+svg { display: block; width: 100%; height: 2.3rem; fill: var(--tone) }
+.other-end { opacity: 0.16 }
