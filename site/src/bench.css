@@ -5,6 +5,8 @@ svg { display: block; width: 100%; user-select: none; touch-action: none; cursor
 .grain:nth-child(3n) { stroke-opacity: 0.12; stroke-width: 4 }
 .limit { fill: none; stroke: #ffe9cf; stroke-opacity: 0.7; stroke-dasharray: 3 6 }
 .limit-label { fill: #2b0e03; font-size: 13px }
+.hint { fill: #fff3e2; font: italic 21px var(--font-heading); text-anchor: middle }
+#suggestion { fill: var(--good); stroke: #12301c; stroke-width: 1.5; stroke-linejoin: round }
 
 .steel { fill: #6f7b84; stroke: #c7d2da; stroke-width: 1.2; stroke-linejoin: round }
 .cutting .steel { fill: #98a6b0; stroke: white }

@@ -21,6 +21,18 @@ pub view Bench() {
     <Blade/>
     <Plank/>
     <Mallet/>
+    if workshop.is_uncarved {
+      <text class="hint" x={drawing.x_at(0.5)} y={drawing.y_at(60.0)}>
+        "Drag along the underside to carve. Click the top to strike."
+      </text>
+    }
+    if workshop.suggested_cut is some(section) {
+      <path
+        id="suggestion"
+        transform={underside_at(section, workshop.profile[section])}
+        d="M 0 -3 L -9 -19 H 9 Z"
+      />
+    }
     for curl in scraper.curls { <FallingCurl curl={curl}/> }
   </svg>
 }

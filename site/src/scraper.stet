@@ -7,6 +7,7 @@ import ./workshop
 // A drag takes a shaving each time that it has gone this many sections.
 const stride = 2
 const most_curls = 14
+const cuts_between_taps = 8
 
 pub var place: Section = wood.middle
 
@@ -68,6 +69,35 @@ task let_go_on_leaving {
     await Window.wait_for(["blur"])
     let_go()
   }
+}
+
+pub fn take_suggested_cut() {
+  if workshop.suggested_cut is some(section) { cut_once(section) }
+}
+
+pub fn cut_once(section: Section) {
+  workshop.begin_stroke(:hand)
+  cut(section)
+  if workshop.carver is not none { finish_stroke() }
+}
+
+pub fn toggle_apprentice() {
+  if workshop.carver == :apprentice { finish_stroke() } else { workshop.begin_stroke(:apprentice) }
+}
+
+// The apprentice takes one suggested cut after another, all as one stroke.
+task apprentice {
+  run while workshop.carver == :apprentice
+
+  var cuts = 0
+  while workshop.suggested_cut is some(section) {
+    if cuts % cuts_between_taps == 0 { mallet.strike(workshop.note) }
+    cut(section)
+    cuts += 1
+    await sleep(90ms)
+  }
+
+  finish_stroke()
 }
 
 // The stroke ends by itself when the bar comes into tune, since the next shaving might spoil it.

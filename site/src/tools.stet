@@ -1,9 +1,28 @@
-// The buttons beside the bench.
+// The advice and the buttons beside the bench.
 import icons { Icon }
+import ./scraper
 import ./workshop
+
+table Stage | title: Str                | words: Str {
+  carving   | "Suggested cut"           | "The green mark shows the one shaving that helps most."
+  stuck     | "No single shaving helps" | "Undo some strokes and try another way, or take a fresh bar."
+  tuned     | "This bar is in tune"     | "All three tones are in line, so there's nothing to cut."
+  finished  | "You've made a marimba!"  | "All eight bars are in tune. Play something."
+}
+
+live stage = if workshop.first_untuned is none {
+  Stage.finished
+} else if workshop.offsets.is_in_tune() {
+  Stage.tuned
+} else if workshop.suggested_cut is none {
+  Stage.stuck
+} else {
+  Stage.carving
+}
 
 pub view Tools() {
   <div class="tools">
+    <Advice/>
     <div class="history">
       <button class="ghost small" disabled={not workshop.can_undo} on.click={workshop.undo()}>
         <Icon name={icons.undo_2}/>"Undo"
@@ -15,5 +34,28 @@ pub view Tools() {
         "Fresh bar"
       </button>
     </div>
+  </div>
+}
+
+view Advice() {
+  <div class="advice stage-{@stage.name}">
+    <div role="status">
+      <h3>{@stage.title}</h3>
+      <p>{@stage.words}</p>
+    </div>
+    <button class="primary" disabled={@stage != :carving} on.click={scraper.take_suggested_cut()}>
+      "Take the suggested cut"
+    </button>
+    if @stage == :tuned and workshop.first_untuned is some(next) {
+      <button class="next" on.click={workshop.put_on_bench(next)}>"Carve {next.label} next"</button>
+    } else {
+      <button disabled={@stage != :carving} on.click={scraper.toggle_apprentice()}>
+        if workshop.carver == :apprentice {
+          "Stop the apprentice"
+        } else {
+          "Let the apprentice carve"
+        }
+      </button>
+    }
   </div>
 }

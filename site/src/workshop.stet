@@ -1,4 +1,5 @@
 // The state of the eight bars, and which of them is on the bench.
+import ./advice
 import ./carving { Carving }
 import ./notes { Note }
 import ./tuning { Offsets }
@@ -12,6 +13,7 @@ pub var note = Note.c4
 pub live profile = profile_of(@note)
 pub live modes = vibration.modes(@profile, @note.length_mm)
 pub live offsets = offsets_of(@note)
+pub live suggested_cut = advice.suggested_cut(@note, @profile)
 pub live is_uncarved = @profile == @note.blank()
 pub live can_undo = @carvings[Int(@note)].can_undo()
 pub live can_redo = @carvings[Int(@note)].can_redo()
@@ -23,6 +25,7 @@ pub var carver: Carver? = none
 
 live all_offsets = Note.all.map(bar => tuning.offsets(bar, profile_of(bar)))
 pub live tuned_count = @all_offsets.count(found => found.is_in_tune())
+pub live first_untuned = Note.all.first_where(bar => not offsets_of(bar).is_in_tune())
 
 pub fn profile_of(bar: Note) -> Profile { @carvings[Int(bar)].profile }
 pub fn offsets_of(bar: Note) -> Offsets { @all_offsets[Int(bar)] }
