@@ -10,6 +10,7 @@
   --rule: #ffffff14;
 }
 
+html { background: #16110e }
 body { background: radial-gradient(70rem 34rem at 50% 8rem, #33231a, transparent) no-repeat #16110e }
 
 main { background: none; max-width: 84rem; margin-inline: auto; padding: 0.75rem 1.25rem 2rem }

@@ -7,6 +7,8 @@ import ./scraper { Curl }
 import ./wood
 import ./workshop
 
+const limit_y: F64 = drawing.y_at(F64(wood.safe_minimum))
+
 pub view Bench() {
   <svg
     id="bench"
@@ -60,12 +62,11 @@ fn move(event: PointerEvent) {
 
 fn along_of(event: PointerEvent) -> F64 { drawing.along_at(event.x * drawing.width / event.width) }
 
-fn is_over_top(event: PointerEvent) -> Bool {
-  event.y * drawing.width / event.width < drawing.y_at(F64(wood.safe_minimum) / 2.0)
-}
+fn is_over_top(event: PointerEvent) -> Bool { event.y * drawing.width / event.width < limit_y }
 
 fn underside_at(section: wood.Section, thickness: Int) -> Text {
-  "translate({drawing.x_of(section)} {drawing.y_at(F64(thickness))})"
+  x = drawing.x_of(section)
+  "translate({x} {drawing.y_at(F64(thickness)) + flex.sag(drawing.along_at(x))})"
 }
 
 view Blade() {
@@ -122,7 +123,7 @@ view Plank() {
     }
   </g>
   <polyline class="limit" points={drawing.line_at(F64(wood.safe_minimum), at => flex.sag(at))}/>
-  <text class="limit-label" x={drawing.left + 10.0} y={drawing.y_at(F64(wood.safe_minimum)) - 7.0}>
+  <text class="limit-label" x={drawing.left + 10.0} y={limit_y - 9.0 + flex.sag(0.07)}>
     "safe minimum"
   </text>
 }

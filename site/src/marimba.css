@@ -47,7 +47,7 @@
 }
 .bar b { font: 600 1.15rem var(--font-heading); text-shadow: 0 1px 2px #0009 }
 .bar[aria-pressed="true"] { box-shadow: 0 0 0 2px var(--background), 0 0 0 4px var(--brass) }
-.bar kbd { min-width: 1.4rem; border: 0; background: #0005; color: inherit; box-shadow: none }
+.bar kbd { min-width: 1.4rem; text-align: center; border: 0; background: #0005; color: inherit; box-shadow: none }
 
 .flash {
   position: absolute;
