@@ -2,6 +2,7 @@ import ./bench { Bench }
 import ./mallet
 import ./marimba { Marimba }
 import ./notes { Note }
+import ./player { Player }
 import ./scraper
 import ./speaker { Speaker, WebSpeaker }
 import ./tones { Tones }
@@ -36,6 +37,7 @@ view Page() {
         </p>
       </div>
       <Marimba/>
+      <Player/>
     </section>
   </main>
 }

@@ -5,6 +5,7 @@ import ./speaker { Speaker }
 import ./timbre
 import ./tuning { Tone }
 import ./vibration
+import ./wood { Profile }
 import ./workshop
 
 // How often each bar has been struck. A bar's flash starts over when its count changes.
@@ -16,13 +17,18 @@ pub var spot = timbre.usual_spot
 pub fn aim(along: F64) { @spot = along }
 
 pub fn strike(note: Note, along: F64 = timbre.usual_spot) {
-  modes = vibration.modes(workshop.profile_of(note), note.length_mm)
-  Speaker.ring(timbre.struck(note, modes, along))
-  @blows[Int(note)] += 1
+  sound(note, workshop.profile_of(note), along)
   if note == workshop.note {
     @spot = along
     flex.show_blow(along)
   }
+}
+
+pub fn strike_uncarved(note: Note) { sound(note, note.blank(), timbre.usual_spot) }
+
+fn sound(note: Note, profile: Profile, along: F64) {
+  Speaker.ring(timbre.struck(note, vibration.modes(profile, note.length_mm), along))
+  @blows[Int(note)] += 1
 }
 
 pub fn play_alone(tone: Tone) {

@@ -1,5 +1,6 @@
 // The scraper: where it is, and the gestures that carve with it.
 import ./mallet
+import ./player
 import ./speaker { Speaker }
 import ./wood { Section }
 import ./workshop
@@ -91,7 +92,7 @@ task apprentice {
 
   var cuts = 0
   while workshop.suggested_cut is some(section) {
-    if cuts % cuts_between_taps == 0 { mallet.strike(workshop.note) }
+    if cuts % cuts_between_taps == 0 { tap() }
     cut(section)
     cuts += 1
     await sleep(90ms)
@@ -115,8 +116,12 @@ fn drop_curl(section: Section) {
   @curls.retain(curl => curl.id > id - most_curls)
 }
 
-// A maker taps the bar after each stroke, to hear what it did.
 fn finish_stroke() {
   workshop.end_stroke()
-  mallet.strike(workshop.note)
+  tap()
+}
+
+// A maker taps the bar to hear what a stroke did, unless that would break into a tune.
+fn tap() {
+  if player.tune is none { mallet.strike(workshop.note) }
 }
