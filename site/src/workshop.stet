@@ -1,4 +1,6 @@
 // The state of the eight bars, and which of them is on the bench.
+import json { Json }
+import storage
 import ./advice
 import ./carving { Carving }
 import ./notes { Note }
@@ -6,7 +8,13 @@ import ./tuning { Offsets }
 import ./vibration
 import ./wood { Profile, Section }
 
-var carvings: List<Carving> = Note.all.map(bar => Carving(bar.blank()))
+// The browser keeps each bar's wood under its note's label. The history isn't kept.
+data Saved { bars: Map<Text, Profile> = Map() }
+Saved is Json
+
+live saved = storage.slot("marimba", Saved {}, on.outside_change: follow_other_tab())
+
+var carvings: List<Carving> = Note.all.map(bar => Carving(saved_profile(bar)))
 
 // The bar on the bench.
 pub var note = Note.c4
@@ -47,19 +55,42 @@ pub fn end_stroke() {
 }
 
 // Returns false if the wood there is at the safe minimum.
-pub fn shave(center: Section) -> Bool { @carvings[Int(@note)].shave(center) }
+pub fn shave(center: Section) -> Bool {
+  was_cut = @carvings[Int(@note)].shave(center)
+  if was_cut { save() }
+  was_cut
+}
 
 pub fn undo() {
   end_stroke()
   @carvings[Int(@note)].undo()
+  save()
 }
 
 pub fn redo() {
   end_stroke()
   @carvings[Int(@note)].redo()
+  save()
 }
 
 pub fn start_over() {
   end_stroke()
   @carvings[Int(@note)].start_over(@note.blank())
+  save()
+}
+
+fn saved_profile(bar: Note) -> Profile { @saved.value.bars.get(bar.label) else bar.blank() }
+
+fn save() {
+  (label, latest) = (@note.label, @profile)
+  @saved.change(it => it.bars[label] = latest)
+}
+
+// A bar that another tab has carved loses its history here, so that Undo can't erase that work.
+fn follow_other_tab() {
+  for bar in Note.all {
+    if saved_profile(bar) == profile_of(bar) { continue }
+    if bar == @note { end_stroke() }
+    @carvings[Int(bar)] = Carving(saved_profile(bar))
+  }
 }
