@@ -41,3 +41,14 @@ b, strong, small { font-variant-numeric: tabular-nums }
 .summary.tuned b { color: var(--good) }
 .summary em { color: var(--bad); font-style: normal }
 .listen { display: flex; gap: 0.4rem }
+
+.guide {
+  display: grid;
+  grid-template-columns: repeat(auto-fit, minmax(min(17rem, 100%), 1fr));
+  gap: 2rem 3rem;
+  margin-top: 1.5rem;
+  padding: 1.5rem 1rem 0;
+  border-top: 1px solid var(--rule);
+}
+.guide h2 { color: var(--brass) }
+.guide p { margin-block: 0.6rem; color: var(--muted-foreground) }

@@ -1,4 +1,6 @@
 import ./bench { Bench }
+import ./controls
+import ./guide { Guide }
 import ./mallet
 import ./marimba { Marimba }
 import ./notes { Note }
@@ -13,7 +15,7 @@ import ./workshop
 with Speaker = WebSpeaker {}
 
 view Page() {
-  <main class="dark" on.keydown={mallet.play_key(event)}>
+  <main class="dark" on.keydown={controls.press_key(event)}>
     <header class="masthead">
       <h1>"Carve a Marimba"</h1>
       <p>"Eight rough bars that clunk. Shave their undersides until they sing."</p>
@@ -39,6 +41,7 @@ view Page() {
       <Marimba/>
       <Player/>
     </section>
+    <Guide/>
   </main>
 }
 

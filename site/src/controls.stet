@@ -1,0 +1,50 @@
+// The keys that carve. They lie below the row that plays the bars.
+import widgets/shortcuts { Command }
+import ./mallet
+import ./notes { Note }
+import ./scraper
+import ./workshop
+
+pub type Job =
+  | move_left
+  | move_right
+  | shave
+  | take_suggestion
+  | undo
+  | redo
+  | previous_bar
+  | next_bar
+
+pub const commands: List<Command<Job>> = [
+  Command { id: :move_left, label: "Move the scraper left", keys: "left" },
+  Command { id: :move_right, label: "Move the scraper right", keys: "right" },
+  Command { id: :shave, label: "Shave at the scraper", keys: "x" },
+  Command { id: :take_suggestion, label: "Shave at the green mark", keys: "c" },
+  Command { id: :previous_bar, label: "Bar before", keys: "b" },
+  Command { id: :next_bar, label: "Next bar", keys: "n" },
+  Command { id: :undo, label: "Undo a stroke", keys: "mod+z" },
+  Command { id: :redo, label: "Redo a stroke", keys: "mod+shift+z" },
+]
+
+var listener = shortcuts.Listener()
+
+pub fn press_key(event: KeyEvent) {
+  if @listener.press(event, commands) is some(job) { run(job) } else { mallet.play_key(event) }
+}
+
+fn run(job: Job) {
+  match job {
+    :move_left => scraper.move_to(scraper.place - 1)
+    :move_right => scraper.move_to(scraper.place + 1)
+    :shave => scraper.cut_once(scraper.place)
+    :take_suggestion => scraper.take_suggested_cut()
+    :undo => workshop.undo()
+    :redo => workshop.redo()
+    :previous_bar => change_bar(-1)
+    :next_bar => change_bar(1)
+  }
+}
+
+fn change_bar(step: Int) {
+  workshop.put_on_bench(Note.all[(Int(workshop.note) + step).floor_mod(Note.all.size)])
+}

@@ -1,0 +1,44 @@
+import test_tabs { css, open_tab, wait }
+import ./helpers { shaved_at, tuned_by_advice }
+import ./speaker { Speaker }
+import ./visitor { SilentSpeaker, drawn_profile, point_under }
+
+with test_tabs, Speaker = SilentSpeaker {}
+
+test "a bar can be carved, undone and redone from the keyboard" {
+  tab = open_tab("/")
+  for key in ["right", "x", "left", "left", "x", "x", "ctrl+z", "ctrl+z", "ctrl+shift+z"] {
+    tab.press(key)
+  }
+
+  expect drawn_profile(tab) == shaved_at(Note.c4.blank(), [15, 13])
+}
+
+test "the scraper stops at the end of the bar, and the bars go round" {
+  tab = open_tab("/")
+  tab.press("b")
+  for _ in 0..20 { tab.press("left") }
+  tab.press("x")
+  expect drawn_profile(tab) == shaved_at(Note.c5.blank(), [0])
+  tab.press("n")
+  expect tab.texts(css(".summary h2")) == ["On the bench C4"]
+}
+
+test "holding the key for the suggested cut stops once the bar is in tune" {
+  tab = open_tab("/")
+  tab.key_down("c")
+  for _ in 0..90 { tab.key_repeat("c") }
+  expect drawn_profile(tab) == tuned_by_advice(:c4)
+}
+
+test "undo in the middle of a drag ends the drag" {
+  tab = open_tab("/")
+  point_under(tab, 10)
+  tab.pointer_down()
+  point_under(tab, 14)
+  tab.press("ctrl+z")
+  point_under(tab, 20)
+  wait(1s)
+  tab.pointer_up()
+  expect drawn_profile(tab) == Note.c4.blank()
+}
