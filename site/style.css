@@ -52,3 +52,28 @@ b, strong, small { font-variant-numeric: tabular-nums }
 }
 .guide h2 { color: var(--brass) }
 .guide p { margin-block: 0.6rem; color: var(--muted-foreground) }
+
+@media (width < 62rem) {
+  main { padding-inline: 0.5rem }
+  .masthead, .band { padding-inline: 0.6rem }
+  .masthead h1 { flex: 1; font-size: 1.55rem }
+  .masthead p { flex-basis: 100%; order: 1 }
+
+  /* The middle column takes a row of its own, above the other two. */
+  .band { grid-template-columns: minmax(0, 4fr) minmax(0, 6fr); gap: 0 0.75rem }
+  .band > :nth-child(2) { grid-area: 1 / 1 / 2 / 3 }
+  .stage { row-gap: 0.75rem }
+
+  /* The gauges come straight under the bar, so that they're in sight while it's carved. */
+  .workbench { display: flex; flex-direction: column }
+  .workbench > :first-child { display: contents }
+  .summary { grid-template-columns: auto auto 1fr; gap: 0.5rem 0.9rem; padding: 0.6rem 0.6rem 0; font-size: 0.8rem }
+  .summary small { font-size: 0.7rem }
+  .summary h2 { font-size: 1.7rem }
+  .summary b { font-size: 1rem }
+  .listen { grid-column: 1 / -1 }
+}
+
+@media (width < 36rem) {
+  .stage > * { grid-column: 1 / -1 }
+}

@@ -10,3 +10,11 @@ test "the page opens on eight rough bars, any of which can be put on the bench" 
   tab.click("G4")
   expect tab.texts(css(".summary h2")) == ["On the bench G4"]
 }
+
+test "the bar and its gauges fit on the screen together" {
+  tab = open_tab("/")
+  tab.resize(each(360, 768, 1024, 1280), 800)
+  expect not tab.overflows_horizontally(css("html"))
+  last = tab.bounding_box(css(".tone-second .gauge"))
+  expect last.y + last.height < 800.0
+}

@@ -33,3 +33,12 @@ svg { display: block; width: 100%; user-select: none; touch-action: none; cursor
   0%, 60% { opacity: 1 }
   100% { translate: var(--drift) 90px; rotate: var(--spin) }
 }
+
+@media (width < 62rem) {
+  svg { width: calc(100% - 1.2rem); margin-inline: auto }
+}
+
+@media (width < 36rem) {
+  .hint { font-size: 26px }
+  .limit-label { font-size: 20px }
+}

@@ -20,7 +20,7 @@ pub const commands: List<Command<Job>> = [
   Command { id: :move_right, label: "Move the scraper right", keys: "right" },
   Command { id: :shave, label: "Shave at the scraper", keys: "x" },
   Command { id: :take_suggestion, label: "Shave at the green mark", keys: "c" },
-  Command { id: :previous_bar, label: "Bar before", keys: "b" },
+  Command { id: :previous_bar, label: "Previous bar", keys: "b" },
   Command { id: :next_bar, label: "Next bar", keys: "n" },
   Command { id: :undo, label: "Undo a stroke", keys: "mod+z" },
   Command { id: :redo, label: "Redo a stroke", keys: "mod+shift+z" },

@@ -65,3 +65,8 @@ svg { width: 100%; margin-top: 4px; fill: #8a6a50 }
 .state { color: var(--muted-foreground); font-size: 0.75rem; white-space: nowrap }
 .tuned > svg { fill: #d0703a }
 .tuned .state { color: var(--good) }
+
+@media (width < 36rem) {
+  .frame { --bar-height: 8rem; gap: 1.6%; padding-inline: 0 }
+  .state { display: grid; place-items: center; width: 2.3rem; font-size: 0.7rem; line-height: 1.2; text-align: center; white-space: normal }
+}

@@ -35,7 +35,7 @@ pub view Player() {
     <small class="muted">"Leave a tune playing while you carve"</small>
     for choice in Tune.all {
       <button aria-pressed={@tune == choice} on.click={toggle(choice)}>
-        <Icon name={if @tune == choice { icons.square } else { icons.play }}/>{choice.title}
+        <Icon name={if @tune == choice { icons.pause } else { icons.play }}/>{choice.title}
       </button>
     }
     <label>

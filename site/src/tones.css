@@ -36,3 +36,13 @@ small { color: var(--muted-foreground); font-size: 0.78rem }
   transition: left 0.12s;
 }
 .true { --tone: var(--good); color: var(--good) }
+
+@media (width < 62rem) {
+  .aside { display: none }
+  .line { flex-wrap: wrap; gap: 0 0.4rem; font-size: 0.78rem }
+  small { font-size: 0.72rem }
+}
+
+@media (width < 36rem) {
+  .chart text { font-size: 20px }
+}

@@ -1,5 +1,5 @@
 .tools { display: grid; gap: 0.4rem; padding-block: 0.6rem }
-.history { display: flex; justify-content: space-between }
+.history { display: flex; flex-wrap: wrap; justify-content: space-between }
 
 .advice { display: grid; gap: 0.4rem; padding: 0.75rem; border-radius: 10px; background: #ffffff0a }
 h3 { font-size: 1.1rem }
@@ -10,3 +10,7 @@ p { min-height: 2lh; color: var(--muted-foreground); font-size: 0.82rem }
 .stage-stuck h3 { color: var(--bad) }
 .stage-tuned, .stage-finished { background: #86d9a01a; color: var(--good) }
 .next { background: var(--good); color: #0e2415 }
+
+@media (width < 62rem) {
+  .tools { order: 1; padding-inline: 0.6rem }
+}
