@@ -83,19 +83,21 @@ pub fn cut_once(section: Section) {
 }
 
 pub fn toggle_apprentice() {
-  if workshop.carver == :apprentice { finish_stroke() } else { workshop.begin_stroke(:apprentice) }
+  if workshop.carver == :apprentice { finish_stroke() } else { run_apprentice() }
 }
 
 // The apprentice takes one suggested cut after another, all as one stroke.
-task apprentice {
-  run while workshop.carver == :apprentice
+action run_apprentice() {
+  restart if running
 
+  workshop.begin_stroke(:apprentice)
   var cuts = 0
   while workshop.suggested_cut is some(section) {
     if cuts % cuts_between_taps == 0 { tap() }
     cut(section)
     cuts += 1
     await sleep(90ms)
+    if workshop.carver != :apprentice { return }
   }
 
   finish_stroke()
