@@ -3,7 +3,7 @@ import ./notes { Note }
 import ./tuning
 import ./wood { Profile, Section, section_count }
 
-fn error_after(note: Note, profile: Profile, center: Section) -> Int {
+spec fn error_after(note: Note, profile: Profile, center: Section) -> Int {
   tuning.offsets(note, wood.shaved(profile, center)).error()
 }
 
@@ -33,7 +33,7 @@ pub fn suggested_cut(note: Note, profile: Profile) -> Section? {
       least == now.error()
     }
 
-    error = error_after(note, profile, center)
+    error = tuning.offsets(note, wood.shaved(profile, center)).error()
     if error < least {
       best = center
       least = error
