@@ -77,3 +77,7 @@ b, strong, small { font-variant-numeric: tabular-nums }
 @media (width < 36rem) {
   .stage > * { grid-column: 1 / -1 }
 }
+
+@media (prefers-reduced-motion: reduce) {
+  main * { animation: none !important; transition: none !important }
+}

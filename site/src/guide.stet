@@ -18,7 +18,7 @@ pub view Guide() {
       </p>
       <p>
         "A cent is a hundredth of a semitone. The tuning error combines how far the three needles "
-        "are outside their green bands."
+        "are outside their green bands. A gray column is a shaving that leaves a needle in its band."
       </p>
     </div>
     <div>
