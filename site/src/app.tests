@@ -18,3 +18,11 @@ test "the bar and its gauges fit on the screen together" {
   last = tab.bounding_box(css(".tone-second .gauge"))
   expect last.y + last.height < 800.0
 }
+
+test "the page stands up to random use, with its real sound" {
+  set_time_limit(120s)
+  tab = open_tab("/")
+  tab.set_frame_rate(4)
+  tab.press("x")
+  tab.run_random_steps(60)
+}

@@ -1,7 +1,10 @@
 import test_tabs { css, open_tab, wait }
+import ./advice
 import ./helpers { shaved_at }
 import ./notes { Note }
-import ./visitor { SilentSpeaker, click_under, drawn_profile, heard, point_under }
+import ./visitor {
+  SilentSpeaker, as_saved, click_under, drawn_profile, heard, open_with, point_under,
+}
 
 with test_tabs, Speaker = SilentSpeaker {}
 
@@ -17,11 +20,14 @@ test "a click under the bar takes one shaving, and taps the bar" {
 
 test "a click on top strikes the bar, and carves nothing" {
   tab = open_tab("/")
-  tab.point_at(css("#bench"), 300.0, 66.0)
+  tab.point_at(css("#bench"), 279.0, 66.0)
   tab.pointer_down()
   point_under(tab, 20)
   tab.pointer_up()
   expect heard() == ["rough C4"] and tab.is_disabled("Undo")
+
+  // That spot is one of the second overtone's still points.
+  expect Speaker.ring.calls[0].args.partials.map(it => it.loudness > 0.03) == [true, true, false]
 }
 
 test "a drag there and back is one stroke to undo and redo" {
@@ -80,4 +86,18 @@ test "a second finger doesn't carve, and an interrupted touch stops digging" {
   tab.cancel_touch()
   wait(2s)
   expect drawn_profile(tab) == shaved_at(Note.c4.blank(), [14])
+}
+
+test "a held scraper stops as soon as the bar is in tune" {
+  var nearly: wood.Profile = Note.c4.blank(), tuned: wood.Profile = Note.c4.blank(), last_cut = 0
+  while advice.suggested_cut(:c4, tuned) is some(section) {
+    nearly = replace(edit tuned, wood.shaved(tuned, section))
+    last_cut = section
+  }
+
+  tab = open_with([as_saved(nearly)])
+  point_under(tab, last_cut)
+  tab.pointer_down()
+  wait(2s)
+  expect drawn_profile(tab) == tuned and heard() == ["C4"]
 }

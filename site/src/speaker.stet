@@ -47,7 +47,14 @@ fn new_output() -> Output {
   mix = GainNode(context, gain: 0.3)
 
   // The limiter keeps a chord of all eight bars from distorting.
-  limiter = DynamicsCompressorNode(context, threshold: -9.0, knee: 6.0, ratio: 20.0, attack: 0.001, release: 0.06)
+  limiter = DynamicsCompressorNode(
+    context,
+    threshold: -9.0,
+    knee: 6.0,
+    ratio: 20.0,
+    attack: 0.001,
+    release: 0.06,
+  )
   mix.connect(limiter)
   limiter.connect(context.destination)
 

@@ -3,7 +3,9 @@ import ./advice
 import ./helpers { shaved_at, tuned_by_advice }
 import ./notes { Note }
 import ./speaker { Speaker }
-import ./visitor { SilentSpeaker, click_under, drawn_profile, heard, point_under }
+import ./visitor {
+  SilentSpeaker, as_saved, click_under, drawn_profile, heard, open_with, point_under,
+}
 
 with test_tabs, Speaker = SilentSpeaker {}
 
@@ -64,4 +66,21 @@ test "a bar that's past saving says so, and offers no cut" {
   tab.click("Let the apprentice carve")
   expect becomes_true(60s, () => tab.is_visible("No single shaving helps"))
   expect tab.count(css("#suggestion")) == 0 and tab.is_disabled("Take the suggested cut")
+}
+
+test "a tuned bar leads on to one that isn't" {
+  tab = open_with([Note.c4, Note.d4].map(note => as_saved(tuned_by_advice(note))))
+  expect tab.texts(css("#progress")) == ["2 of 8 in tune"]
+  tab.click("Carve E4 next")
+  expect drawn_profile(tab) == Note.e4.blank()
+}
+
+test "a finished set plays a true scale, and is finished only until a bar is spoiled" {
+  tab = open_with(Note.all.map(note => as_saved(tuned_by_advice(note))))
+  expect tab.texts(css("#progress, .advice h3")) == ["8 of 8 in tune", "You've made a marimba!"]
+  for key in "asdfghjk".chars { tab.press("{key}") }
+  expect heard() == ["C4", "D4", "E4", "F4", "G4", "A4", "B4", "C5"]
+  tab.press("x")
+  expect tab.texts(css("#progress")) == ["7 of 8 in tune"]
+  expect not tab.is_visible("You've made a marimba!")
 }

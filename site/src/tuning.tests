@@ -33,3 +33,9 @@ test "a shift helps only if it ends nearer the goal" {
 test "shaving an end raises the main note" {
   expect shifts(:c4, even_bar(100))[each(0, 28)][0] > 0.0
 }
+
+test "the goals are a major scale in equal temperament" {
+  for i, semitones in [-9, -7, -5, -4, -2, 0, 2, 3] {
+    expect (Note.all[i].hertz - 440.0 * 2.0.pow(F64(semitones) / 12.0)).abs() < 0.01
+  }
+}

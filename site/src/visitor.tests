@@ -1,5 +1,6 @@
 // What the page tests share.
-import test_tabs { BrowserTab, css }
+import json
+import test_tabs { BrowserTab, css, open_blank_tab }
 import ./notes { Note }
 import ./speaker { Speaker }
 import ./timbre { Partial }
@@ -27,6 +28,18 @@ fn name_of_pitch(hertz: F64) -> Text {
 
   "other"
 }
+
+// Opens the page with these thicknesses saved, from the lowest bar up.
+pub fn open_with(profiles: [List<Int>]) -> BrowserTab {
+  var bars = Map<Text, List<Int>>()
+  for i, profile in profiles { bars[Note.all[i].label] = profile }
+  tab = open_blank_tab()
+  tab.store(:local, "marimba", "\{\"bars\":{json.encode(bars)}}")
+  tab.visit("/")
+  tab
+}
+
+pub fn as_saved(profile: wood.Profile) -> List<Int> { profile.map(shavings => Int(shavings)) }
 
 pub fn point_under(tab: BrowserTab, section: Int) {
   tab.point_at(css("#bench"), 44.0 + 24.0 * F64(section), 200.0)

@@ -1,7 +1,7 @@
-import test_tabs { open_blank_tab, open_tab }
+import test_tabs { open_tab }
 import ./helpers { shaved_at }
 import ./speaker { Speaker }
-import ./visitor { SilentSpeaker, click_under, drawn_profile }
+import ./visitor { SilentSpeaker, click_under, drawn_profile, open_with }
 
 with test_tabs, Speaker = SilentSpeaker {}
 
@@ -16,10 +16,7 @@ test "a reload keeps the wood as it was last seen" {
 }
 
 test "a saved bar that breaks the rules is replaced by a rough one" {
-  tab = open_blank_tab()
-  broken = each(List.filled(29, 29), List.filled(29, 101), List.filled(28, 50))
-  tab.store(:local, "marimba", "\{\"bars\":\{\"C4\":{json.encode(broken)}}}")
-  tab.visit("/")
+  tab = open_with([each(List.filled(29, 29), List.filled(29, 101), List.filled(28, 50))])
   expect drawn_profile(tab) == Note.c4.blank()
 }
 
