@@ -3,7 +3,7 @@ import ./advice
 import ./helpers { shaved_at }
 import ./notes { Note }
 import ./visitor {
-  SilentSpeaker, as_saved, click_under, drawn_profile, heard, open_with, point_under,
+  SilentSpeaker, as_saved, click_under, drawn_profile, heard, heights, open_with, point_under,
 }
 
 with test_tabs, Speaker = SilentSpeaker {}
@@ -54,6 +54,10 @@ test "holding still digs to the safe minimum and no further" {
   tab.pointer_up()
   expect drawn_profile(tab).min() == 30
   expect tab.texts(css("#thickness")) == ["30 shavings, the minimum"]
+
+  // Once the bar is still, the hollow just touches the dashed line.
+  wait(3s)
+  expect heights(tab, "#bench .wood")[59..].min() == heights(tab, "#bench .limit").max()
 }
 
 test "each bar has its own history, and a fresh bar can be undone" {

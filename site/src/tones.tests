@@ -39,4 +39,5 @@ test "the charts say what a shaving at the scraper would do" {
   expect tab.attribute(css(".tone-main .helps[x='181']"), "y") == "0"
   expect tab.attribute(css(".tone-first .harms[x='181']"), "y") == "0"
   expect tab.attribute(css(".tone-first .helps[x='373']"), "y") == "-24"
+  expect tab.attribute(css(".tone-first .helps[x='373']"), "height") == "24"
 }
