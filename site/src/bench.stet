@@ -70,10 +70,12 @@ fn underside_at(section: wood.Section, thickness: Int) -> Text {
 }
 
 view Blade() {
+  live contact = underside_at(scraper.place, workshop.profile[scraper.place])
+
   <g
     class="blade"
     class.cutting={workshop.carver is not none}
-    transform={underside_at(scraper.place, workshop.profile[scraper.place])}
+    transform="{@contact} rotate({drawing.tilt_at(workshop.profile, scraper.place)})"
   >
     <rect class="handle" x="-13" y="22" width="26" height="38" rx="10"/>
     <path class="steel" d="M -50 2 H 50 Q 76 3 98 20 Q 0 36 -98 20 Q -76 3 -50 2"/>

@@ -1,4 +1,5 @@
 // The geometry of a bar that's seen from the side, in the units of its picture.
+import math { tau }
 import ./wood { Profile, Section, section_count }
 
 pub const width = 760.0
@@ -29,6 +30,14 @@ fn thickness_at(profile: Profile, along: F64) -> F64 {
   before = position.floor().to_int_clamped(0, section_count - 2)
   past = (position - F64(before)).clamp(0.0, 1.0)
   F64(profile[before]) + F64(profile[before + 1] - profile[before]) * past
+}
+
+// The angle at which a blade lies against the underside, in degrees clockwise.
+pub fn tilt_at(profile: Profile, section: Section) -> F64 {
+  from = max(section - wood.flat_reach, 0)
+  to = min(section + wood.flat_reach, section_count - 1)
+  drop = y_at(F64(profile[to])) - y_at(F64(profile[from]))
+  (drop / (x_of(to) - x_of(from))).atan() * 360.0 / tau
 }
 
 fn points(y_of: fn(F64) -> F64) -> List<Text> {

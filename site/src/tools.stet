@@ -1,5 +1,6 @@
 // The advice and the buttons beside the bench.
 import icons { Icon }
+import ./player
 import ./scraper
 import ./workshop
 
@@ -48,6 +49,10 @@ view Advice() {
     </button>
     if @stage == :tuned and workshop.first_untuned is some(next) {
       <button class="next" on.click={workshop.put_on_bench(next)}>"Carve {next.label} next"</button>
+    } else if @stage == :finished {
+      <button class="next" on.click={player.toggle(player.tune else :sawdust)}>
+        if player.tune is none { "Give a concert" } else { "End the concert" }
+      </button>
     } else {
       <button disabled={@stage != :carving} on.click={scraper.toggle_apprentice()}>
         if workshop.carver == :apprentice {

@@ -80,6 +80,10 @@ test "a finished set plays a true scale, and is finished only until a bar is spo
   expect tab.texts(css("#progress, .advice h3")) == ["8 of 8 in tune", "You've made a marimba!"]
   for key in "asdfghjk".chars { tab.press("{key}") }
   expect heard() == ["C4", "D4", "E4", "F4", "G4", "A4", "B4", "C5"]
+  tab.click("Give a concert")
+  tab.click("End the concert")
+  wait(1s)
+  expect heard()[8..] == ["C4", "G4"]
   tab.press("x")
   expect tab.texts(css("#progress")) == ["7 of 8 in tune"]
   expect not tab.is_visible("You've made a marimba!")
