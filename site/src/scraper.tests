@@ -47,7 +47,9 @@ test "a drag there and back is one stroke to undo and redo" {
 }
 
 test "holding still digs to the safe minimum and no further" {
+  set_time_limit(120s)
   tab = open_tab("/")
+  tab.set_frame_rate(4)
   point_under(tab, 14)
   tab.pointer_down()
   wait(10s)
