@@ -25,7 +25,7 @@ The keys for carving are listed at the foot of the page.
 
 The brief leaves these open, so this is what the page does.
 
-- **A shaving** is one layer thick and five sections long. In a hollow, the curved blade also takes a layer from the walls. It spares any section that's at the minimum, and is refused if its center is.
+- **A shaving** is one layer thick and five sections long. In a hollow, the curved blade also takes a layer from the walls: from a section that's 3, 4 or 5 from its center, if that's at least 8, 16 or 24 shavings thicker than the center. It spares any section that's at the minimum, and is refused if its center is.
 - **A bar is in tune** when its main note is within 10 cents of its goal, and its overtones are within 25 and 40 cents of 4 and 10 times that main note. The **tuning error** is the root of the summed squares of the whole cents by which they overstep those limits. Of two equally good cuts, the left one is suggested.
 - **Undo takes back a stroke:** a click, a whole drag, the apprentice's turn, or a swap for a fresh bar. Each bar has its own history, with no limit. A stroke stops by itself when the bar comes into tune.
 - **The wood is saved in the browser, but the history isn't.** A bar also loses its history if another tab carves it. If what's saved breaks rule 1, the whole set starts rough again.
@@ -33,7 +33,7 @@ The brief leaves these open, so this is what the page does.
 
 ## What's proved
 
-- Every thickness is a whole number from 30 to 100. A shaving takes one layer at its center, at most one from any other section, and none beyond the blade. If its center is at the minimum, it changes nothing.
+- Every thickness is a whole number from 30 to 100. A shaving takes one layer from just the sections that are given above, and leaves the rest as they were.
 - After a stroke of any length, or a swap for a fresh bar, undo brings back exactly the earlier wood and the earlier history. Redo exactly reverses undo.
 - No shaving leaves a smaller tuning error than the suggested one, and there's no suggestion just when no shaving lowers the error. None is offered for a bar that's in tune, or where the wood is at the minimum. This assumes that working out the tones ends without a panic.
 - The error that ranks the cuts is zero just when all three tones are within their limits.

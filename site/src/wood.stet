@@ -16,6 +16,10 @@ pub type Section = Int where 0 <= it < section_count
 pub type Thickness = Int where safe_minimum <= it <= full_thickness
 pub type Profile = List<Thickness> where it.size == section_count
 
+claim every profile: Profile {
+  profile.size == 29 and every thickness in profile { 30 <= thickness <= 100 }
+}
+
 // The blade is flat for two sections on each side of its center, and then curves away for three
 // more. A narrow blade would leave slots, where this one leaves an arch.
 pub const flat_reach = 2
@@ -32,8 +36,26 @@ fn is_under_blade(profile: Profile, center: Section, section: Section) -> Bool {
   distance <= blade_reach and profile[section] >= profile[center] + clearance
 }
 
+// The blade as README.md gives it. The numbers are written out, so that a slip in a constant above
+// can't change this too. `wall` is how much thicker the wood is than at the blade's center.
+spec fn blade_meets(distance: Int, wall: Int) -> Bool {
+  match distance {
+    0 | 1 | 2 => true
+    3 => wall >= 8
+    4 => wall >= 16
+    5 => wall >= 24
+    else => false
+  }
+}
+
 // What's left of the bar after one shaving.
 pub fn shaved(profile: Profile, center: Section) -> Profile {
+  // A section loses a layer just when the blade meets it, and both it and the center can spare one.
+  claim every i in 0..section_count {
+    is_met = blade_meets((i - center).abs(), profile[i] - profile[center])
+    (result[i] == profile[i] - 1) == (is_met and profile[i] > 30 and profile[center] > 30)
+  }
+
   claim every i in 0..section_count { result[i] == profile[i] or result[i] == profile[i] - 1 }
   claim every i in 0..section_count {
     if (i - center).abs() > blade_reach { result[i] == profile[i] }
