@@ -30,13 +30,23 @@ pub fn Offsets.of_tone(self, tone: Tone) -> Cents {
 
 pub fn Offsets.is_true(self, tone: Tone) -> Bool { @of_tone(tone).abs() <= tone.allowance }
 
+// The claims here write out README.md's limits, so that a slip in the table can't change them too.
 pub fn Offsets.is_in_tune(self) -> Bool {
+  claim result == (-10 <= @main <= 10 and -25 <= @first <= 25 and -40 <= @second <= 40)
+
   @is_true(:main) and @is_true(:first) and @is_true(:second)
+}
+
+spec fn squared_overstep(cents: Int, limit: Int) -> Int {
+  past = if cents > limit { cents - limit } else if cents < -limit { -limit - cents } else { 0 }
+  past * past
 }
 
 // The tuning error is the sum of the squares of the cents by which the tones overstep their
 // allowances. It's a whole number, so that two cuts always compare exactly.
 pub fn Offsets.error(self) -> Int {
+  claim result
+    == squared_overstep(@main, 10) + squared_overstep(@first, 25) + squared_overstep(@second, 40)
   claim result >= 0
   claim (result == 0) == @is_in_tune()
 
@@ -50,7 +60,13 @@ fn Offsets.squared_excess(self, tone: Tone) -> Int {
 
 // The tuning error as the page shows it. It's rounded up, so only a bar that's in tune reads 0.
 pub fn Offsets.error_cents(self) -> Int {
-  F64(@error()).sqrt().ceil().to_int_clamped(0, 2 * farthest)
+  claim result * result >= @error()
+  claim result == 0 or (result - 1) * (result - 1) < @error()
+  claim (result == 0) == @is_in_tune()
+
+  error = @error()
+  root = error.isqrt()
+  if root * root == error { root } else { root + 1 }
 }
 
 // An overtone's goal follows the bar's own main note, since it's the gap between them that gives
