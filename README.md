@@ -35,7 +35,7 @@ The brief leaves these open, so this is what the page does.
 
 - Every thickness is a whole number from 30 to 100. A shaving takes one layer from just the sections that are given above, and leaves the rest as they were.
 - After a stroke of any length, or a swap for a fresh bar, undo brings back exactly the earlier wood and the earlier history. Redo exactly reverses undo.
-- No shaving leaves a smaller tuning error than the suggested one, and there's no suggestion just when no shaving lowers the error. None is offered for a bar that's in tune, or where the wood is at the minimum. This assumes that working out the tones ends without a panic.
+- No shaving leaves a smaller tuning error than the suggested one, each one to its left leaves a larger one, and there's no suggestion just when no shaving lowers the error. None is offered for a bar that's in tune, or where the wood is at the minimum. Working out the tones and the suggestion always ends, and never panics.
 - Given the whole cents by which each tone is off, the cuts are ranked by the sum of squares that's given above, and the error that's shown is its root, rounded up. Both are zero just when all three tones are within their limits.
 
 ## What's only tested

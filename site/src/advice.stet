@@ -10,12 +10,22 @@ spec fn error_after(note: Note, profile: Profile, center: Section) -> Int {
 // The shaving that most reduces the tuning error, or none if no shaving reduces it. Each one is
 // tried in full, since an estimate could rank two close cuts wrongly.
 pub fn suggested_cut(note: Note, profile: Profile) -> Section? {
+  claim never panics
+  claim terminates
+
   spec now = tuning.offsets(note, profile)
   claim (result is none)
     == every other in 0..section_count { error_after(note, profile, other) >= now.error() }
   claim if result is some(cut) {
     every other in 0..section_count {
       error_after(note, profile, cut) <= error_after(note, profile, other)
+    }
+  }
+
+  // Of two equally good cuts, it's the left one.
+  claim if result is some(cut) {
+    every other in 0..cut {
+      error_after(note, profile, cut) < error_after(note, profile, other)
     }
   }
 
@@ -28,7 +38,9 @@ pub fn suggested_cut(note: Note, profile: Profile) -> Section? {
   for center in 0..section_count {
     invariant every tried in 0..center { least <= error_after(note, profile, tried) }
     invariant if best is some(cut) {
-      least == error_after(note, profile, cut) and least < now.error()
+      least == error_after(note, profile, cut)
+        and least < now.error()
+        and every tried in 0..cut { least < error_after(note, profile, tried) }
     } else {
       least == now.error()
     }

@@ -72,6 +72,14 @@ test "a carved bar's tones are its lowest three, within 3 cents" (digs: List<(Se
     profile = shaved_at(profile, List.filled(depth % 80, center))
   }
 
+  expect_exact_tones(profile)
+}
+
+test "so are those of any bar that could be saved, however jagged" (profile: Profile) {
+  expect_exact_tones(profile)
+}
+
+fn expect_exact_tones(profile: Profile) {
   three_cents = 2.0.pow(3.0 / 1200.0)
   var hertz = 50.0
   var is_positive = end_mismatch(profile, 0.4, hertz) > 0.0
