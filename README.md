@@ -35,6 +35,7 @@ The brief leaves these open, so this is what the page does.
 
 - Every thickness is a whole number from 30 to 100. A shaving takes one layer from just the sections that are given above, and leaves the rest as they were.
 - After a stroke of any length, or a swap for a fresh bar, undo brings back exactly the earlier wood and the earlier history. Redo exactly reverses undo.
+- Apart from undo itself and taking in another tab's work, the page changes wood only in such steps. Work on one bar leaves the other seven and their histories alone, and nothing is cut once a stroke has ended.
 - No shaving leaves a smaller tuning error than the suggested one, each one to its left leaves a larger one, and there's no suggestion just when no shaving lowers the error. None is offered for a bar that's in tune, or where the wood is at the minimum. Working out the tones and the suggestion always ends, and never panics.
 - Given the whole cents by which each tone is off, the cuts are ranked by the sum of squares that's given above, and the error that's shown is its root, rounded up. Both are zero just when all three tones are within their limits.
 
@@ -50,7 +51,7 @@ It's in site/src, with the tests and styles beside the files that they're for.
 
 | Files | What they have |
 |-|-|
-| wood, carving, advice | The three rules, and their claims |
+| wood, carving, bars, advice | The three rules, and their claims |
 | vibration, tuning, timbre | From thickness to tones, error and sound |
 | notes, tunes, drawing | The eight bars, the scores, and a bar's outline |
 | workshop, scraper, mallet, controls | The state, and what changes it |

@@ -1,3 +1,4 @@
+import ./bars
 import ./bench { Bench }
 import ./controls
 import ./guide { Guide }
@@ -13,6 +14,10 @@ import ./wood
 import ./workshop
 
 with Speaker = WebSpeaker {}
+
+// No handler, action or task can drop a history by making a new set, or by adopting its own wood.
+claim never uses bars.Bars.new except [workshop.set]
+claim never uses bars.Bars.adopt except [workshop.follow_other_tab]
 
 view Page() {
   <main class="dark" on.keydown={controls.press_key(event)}>

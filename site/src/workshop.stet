@@ -2,7 +2,7 @@
 import json { Json }
 import storage
 import ./advice
-import ./carving { Carving }
+import ./bars { Bars, Carver }
 import ./notes { Note }
 import ./tuning { Offsets }
 import ./vibration
@@ -14,68 +14,51 @@ Saved is Json
 
 live saved = storage.slot("marimba", Saved {}, on.outside_change: follow_other_tab())
 
-var carvings: List<Carving> = Note.all.map(bar => Carving(saved_profile(bar)))
+var set = Bars(Note.all.map(bar => saved_profile(bar)))
 
 // The bar on the bench.
-pub var note = Note.c4
+pub live note = @set.note
 pub live profile = profile_of(@note)
 pub live modes = vibration.modes(@profile, @note.length_mm)
 pub live offsets = offsets_of(@note)
 pub live suggested_cut = advice.suggested_cut(@note, @profile)
 pub live is_uncarved = @profile == @note.blank()
-pub live can_undo = @carvings[Int(@note)].can_undo()
-pub live can_redo = @carvings[Int(@note)].can_redo()
+pub live can_undo = @set.bench().can_undo()
+pub live can_redo = @set.bench().can_redo()
 
-// Whose stroke is under way. There's only one at a time, so each is a step of its own to undo.
-pub type Carver = hand | apprentice
-
-pub var carver: Carver? = none
+// Whose stroke is under way.
+pub live carver = @set.carver
 
 live all_offsets = Note.all.map(bar => tuning.offsets(bar, profile_of(bar)))
 pub live tuned_count = @all_offsets.count(found => found.is_in_tune())
 pub live first_untuned = Note.all.first_where(bar => not offsets_of(bar).is_in_tune())
 
-pub fn profile_of(bar: Note) -> Profile { @carvings[Int(bar)].profile }
+pub fn profile_of(bar: Note) -> Profile { @set.of(bar).profile }
 pub fn offsets_of(bar: Note) -> Offsets { @all_offsets[Int(bar)] }
 
-pub fn put_on_bench(bar: Note) {
-  if bar == @note { return }
-  end_stroke()
-  @note = bar
-}
+pub fn put_on_bench(bar: Note) { @set.put_on_bench(bar) }
+pub fn begin_stroke(who: Carver) { @set.begin_stroke(who) }
+pub fn end_stroke() { @set.end_stroke() }
 
-pub fn begin_stroke(who: Carver) {
-  end_stroke()
-  @carver = who
-}
-
-pub fn end_stroke() {
-  @carvings[Int(@note)].end_stroke()
-  @carver = none
-}
-
-// Returns false if the wood there is at the safe minimum.
+// Returns false if nothing was cut.
 pub fn shave(center: Section) -> Bool {
-  was_cut = @carvings[Int(@note)].shave(center)
+  was_cut = @set.shave(center)
   if was_cut { save() }
   was_cut
 }
 
 pub fn undo() {
-  end_stroke()
-  @carvings[Int(@note)].undo()
+  @set.undo()
   save()
 }
 
 pub fn redo() {
-  end_stroke()
-  @carvings[Int(@note)].redo()
+  @set.redo()
   save()
 }
 
 pub fn start_over() {
-  end_stroke()
-  @carvings[Int(@note)].start_over(@note.blank())
+  @set.start_over(@note.blank())
   save()
 }
 
@@ -86,11 +69,6 @@ fn save() {
   @saved.change(it => it.bars[label] = latest)
 }
 
-// A bar that another tab has carved loses its history here, so that Undo can't erase that work.
 fn follow_other_tab() {
-  for bar in Note.all {
-    if saved_profile(bar) == profile_of(bar) { continue }
-    if bar == @note { end_stroke() }
-    @carvings[Int(bar)] = Carving(saved_profile(bar))
-  }
+  for bar in Note.all { @set.adopt(bar, saved_profile(bar)) }
 }

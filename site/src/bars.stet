@@ -1,0 +1,142 @@
+// The eight bars, which of them is on the bench, and whose stroke is under way. These methods are
+// all that the page can do to its wood.
+must not panic
+
+import ./carving { Carving, can_be_undone, has_same_wood_and_history }
+import ./notes { Note }
+import ./wood { Profile, Section }
+
+// There's only one stroke at a time, so each is a step of its own to undo.
+pub type Carver = hand | apprentice
+
+type Carvings = List<Carving> where it.size == Note.all.size
+
+pub type Bars {
+  carvings: Carvings,
+  // The bar on the bench.
+  pub readonly note: Note = :c4,
+  pub readonly carver: Carver? = none,
+}
+  // No stroke is left open on a bar that nobody is carving, where it would join the next one.
+  claim every bar: Note {
+    if @of(bar).is_mid_stroke { bar == @note and @carver is not none }
+  }
+  // Work on one bar leaves the other seven and their histories alone.
+  claim every pub method except [adopt] { differ_only_in(old @note, old self, self) }
+  // Wood changes only in steps that can be undone.
+  claim every pub method except [undo, adopt] {
+    every bar: Note { can_be_undone((old self).of(bar), @of(bar)) }
+  }
+  claim every pub method except [put_on_bench] { @note == old @note }
+
+spec fn differ_only_in(changed: Note, a: Bars, b: Bars) -> Bool {
+  every bar: Note { bar == changed or identical(a.of(bar), b.of(bar)) }
+}
+
+pub fn Bars.new(profiles: [Profile]) -> Bars {
+  require profiles.size == Note.all.size
+  claim every bar: Note { is_just(result.of(bar), profiles[Int(bar)]) }
+
+  Bars { carvings: profiles.map(profile => Carving(profile)) }
+}
+
+spec fn is_just(bar: Carving, profile: Profile) -> Bool {
+  bar.profile == profile and bar.past.is_empty() and bar.undone.is_empty()
+}
+
+pub fn Bars.of(self, bar: Note) -> read Carving { @carvings[Int(bar)] }
+pub fn Bars.bench(self) -> read Carving { @of(@note) }
+
+pub fn Bars.put_on_bench(edit self, bar: Note) {
+  claim @note == bar and @carver == if bar == old @note { old @carver } else { none }
+  claim has_same_wood_and_history(@of(old @note), old @bench())
+
+  if bar == @note { return }
+  @end_stroke()
+  @note = bar
+}
+
+pub fn Bars.begin_stroke(edit self, who: Carver) {
+  claim @carver == who and not @bench().is_mid_stroke
+  claim has_same_wood_and_history(@bench(), old @bench())
+
+  @end_stroke()
+  @carver = who
+}
+
+pub fn Bars.end_stroke(edit self) {
+  claim @carver is none and has_same_wood_and_history(@bench(), old @bench())
+
+  @carvings[Int(@note)].end_stroke()
+  @carver = none
+}
+
+// Returns false, and changes nothing, if the stroke has ended or the wood there is at the minimum.
+pub fn Bars.shave(edit self, center: Section) -> Bool {
+  spec was = old @bench()
+  claim result == (old @carver is not none and was.profile[center] > wood.safe_minimum)
+  claim if result {
+    @bench().profile == wood.shaved(was.profile, center)
+      and @bench().past == if was.is_mid_stroke { was.past } else { was.past + [was.profile] }
+      and @bench().is_mid_stroke
+      and @carver == old @carver
+  } else {
+    identical(self, old self)
+  }
+
+  if @carver is none { return false }
+  @carvings[Int(@note)].shave(center)
+}
+
+pub fn Bars.start_over(edit self, blank: Profile) {
+  claim @carver is none and @bench().profile == blank
+
+  @end_stroke()
+  @carvings[Int(@note)].start_over(blank)
+}
+
+pub fn Bars.undo(edit self) {
+  spec was = old @bench()
+  claim @carver is none
+  claim if was.past.is_empty() {
+    has_same_wood_and_history(@bench(), was)
+  } else {
+    is_one_step_before(@bench(), was)
+  }
+
+  @end_stroke()
+  @carvings[Int(@note)].undo()
+}
+
+pub fn Bars.redo(edit self) {
+  spec was = old @bench()
+  claim @carver is none
+  claim if was.undone.is_empty() {
+    has_same_wood_and_history(@bench(), was)
+  } else {
+    is_one_step_before(was, @bench())
+  }
+
+  @end_stroke()
+  @carvings[Int(@note)].redo()
+}
+
+spec fn is_one_step_before(earlier: Carving, later: Carving) -> Bool {
+  later.past == earlier.past + [earlier.profile]
+    and earlier.undone == later.undone + [later.profile]
+}
+
+// Takes in a bar as another tab has left it. If that's different wood, the bar loses its history,
+// so that Undo can't erase the other tab's work, and any stroke on it ends.
+pub fn Bars.adopt(edit self, bar: Note, profile: Profile) {
+  claim differ_only_in(bar, old self, self)
+  claim if profile == (old self).of(bar).profile {
+    identical(self, old self)
+  } else {
+    is_just(@of(bar), profile) and @carver == if bar == @note { none } else { old @carver }
+  }
+
+  if profile == @of(bar).profile { return }
+  if bar == @note { @end_stroke() }
+  @carvings[Int(bar)] = Carving(profile)
+}

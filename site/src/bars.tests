@@ -1,0 +1,28 @@
+import ./helpers { even_bar, shaved_at }
+
+fn even_set() -> Bars { Bars(Note.all.map(_ => even_bar(90))) }
+
+test "a stroke that's left for another bar doesn't join the next one" {
+  var set = even_set()
+  set.begin_stroke(:hand)
+  expect set.shave(3) and set.shave(5)
+  set.put_on_bench(:d4)
+  expect not set.shave(7)
+  set.put_on_bench(:c4)
+  set.begin_stroke(:apprentice)
+  expect set.shave(20)
+  set.undo()
+  expect set.bench().profile == shaved_at(even_bar(90), [3, 5])
+}
+
+test "another tab's wood ends a stroke only if it's new wood for that bar" {
+  var set = even_set()
+  set.begin_stroke(:hand)
+  set.adopt(:d4, even_bar(50))
+  set.adopt(:c4, even_bar(90))
+  expect set.shave(3)
+  set.adopt(:c4, even_bar(60))
+  expect not set.shave(3)
+  set.undo()
+  expect set.of(:c4).profile == even_bar(60) and set.of(:d4).profile == even_bar(50)
+}
