@@ -1,7 +1,7 @@
-import test_tabs { open_tab }
-import ./helpers { shaved_at }
+import test_tabs { becomes_true, open_tab, role, wait }
+import ./helpers { shaved_at, tuned_by_advice }
 import ./speaker { Speaker }
-import ./visitor { SilentSpeaker, click_under, drawn_profile, open_with }
+import ./visitor { SilentSpeaker, click_under, drawn_profile, open_with, point_under }
 
 with test_tabs, Speaker = SilentSpeaker {}
 
@@ -32,4 +32,66 @@ test "two tabs keep each other's carving" {
   expect drawn_profile(first) == shaved_at(Note.c4.blank(), [5, 20]) and first.is_disabled("Undo")
   first.click("D4")
   expect drawn_profile(first) == shaved_at(Note.d4.blank(), [9])
+}
+
+test "a drag ends when another tab carves the same bar, and goes on if it's another bar" {
+  (label, last_cut) = each(("C4", 20), ("D4", 12))
+  first = open_tab("/")
+  second = open_tab("/")
+  second.click(label)
+  point_under(first, 8)
+  first.pointer_down()
+  point_under(first, 10)
+  click_under(second, 20)
+  point_under(first, 12)
+  first.pointer_up()
+  expect drawn_profile(first) == shaved_at(Note.c4.blank(), [8, 10, last_cut])
+}
+
+test "the apprentice stops when another tab carves the same bar" {
+  first = open_tab("/")
+  second = open_tab("/")
+  first.click("Let the apprentice carve")
+  wait(300ms)
+  second.press("x")
+  left = drawn_profile(second)
+  wait(1s)
+  expect drawn_profile(first) == left and drawn_profile(second) == left
+  expect first.is_visible("Let the apprentice carve") and first.is_disabled("Undo")
+}
+
+test "two tabs' apprentices tune two bars at once, and each can be undone alone" {
+  tabs = [open_tab("/"), open_tab("/")]
+  tabs[1].click("D4")
+  for tab in tabs {
+    tab.set_frame_rate(4)
+    tab.click("Let the apprentice carve")
+  }
+
+  expect becomes_true(20s, () => tabs.all(tab => tab.is_visible("2 of 8 in tune")))
+  tabs[0].click("Undo")
+  expect drawn_profile(tabs[0]) == Note.c4.blank()
+  expect drawn_profile(tabs[1]) == tuned_by_advice(:d4) and tabs[1].is_enabled("Undo")
+}
+
+test "carving and undo go on while the browser's storage is full" {
+  tab = open_tab("/")
+  tab.set_storage_full(true)
+  for key in ["x", "right", "x", "x", "ctrl+z"] { tab.press(key) }
+  expect drawn_profile(tab) == shaved_at(Note.c4.blank(), [14, 15])
+  expect tab.has_text(role(:alert), "couldn't be saved")
+  tab.set_storage_full(false)
+  for key in ["n", "x"] { tab.press(key) }
+  tab.reload()
+  expect drawn_profile(tab) == shaved_at(Note.c4.blank(), [14, 15])
+}
+
+test "wood that couldn't be saved outlasts another tab's work on another bar" {
+  first = open_tab("/")
+  second = open_tab("/")
+  first.set_storage_full(true)
+  first.press("x")
+  first.set_storage_full(false)
+  for key in ["n", "x"] { second.press(key) }
+  expect drawn_profile(first) == shaved_at(Note.c4.blank(), [14]) and first.is_enabled("Undo")
 }
