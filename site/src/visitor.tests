@@ -29,12 +29,16 @@ fn name_of_pitch(hertz: F64) -> Text {
   "other"
 }
 
-// Opens the page with these thicknesses saved, from the lowest bar up.
-pub fn open_with(profiles: [List<Int>]) -> BrowserTab {
+// What the browser holds when these thicknesses are saved, from the lowest bar up.
+pub fn saved_text(profiles: [List<Int>]) -> Text {
   var bars = Map<Text, List<Int>>()
   for i, profile in profiles { bars[Note.all[i].label] = profile }
+  "\{\"bars\":{json.encode(bars)}}"
+}
+
+pub fn open_with(profiles: [List<Int>]) -> BrowserTab {
   tab = open_blank_tab()
-  tab.store(:local, "marimba", "\{\"bars\":{json.encode(bars)}}")
+  tab.store(:local, "marimba", saved_text(profiles))
   tab.visit("/")
   tab
 }

@@ -41,25 +41,19 @@ pub fn begin_stroke(who: Carver) { @set.begin_stroke(who) }
 pub fn end_stroke() { @set.end_stroke() }
 
 // Returns false if nothing was cut.
-pub fn shave(center: Section) -> Bool {
-  was_cut = @set.shave(center)
-  if was_cut { save() }
-  was_cut
-}
+pub fn shave(center: Section) -> Bool { change_wood((edit it) => it.shave(center)) }
 
-pub fn undo() {
-  @set.undo()
-  save()
-}
+pub fn undo() { change_wood((edit it) => it.undo()) }
+pub fn redo() { change_wood((edit it) => it.redo()) }
+pub fn start_over() { change_wood((edit it) => it.start_over(it.note.blank())) }
 
-pub fn redo() {
-  @set.redo()
-  save()
-}
-
-pub fn start_over() {
-  @set.start_over(@note.blank())
-  save()
+// Changes the bar on the bench, and saves it. Another tab may have saved without this one hearing
+// of it yet, so that's taken in first. Otherwise one tab's work would replace the other's.
+fn change_wood<R: Owned>(change: fn(edit Bars) -> R) -> R {
+  @saved.read_again()
+  outcome = change(edit @set)
+  if @profile != saved_profile(@note) { save() }
+  outcome
 }
 
 fn saved_profile(bar: Note) -> Profile { @saved.value.bars.get(bar.label) else bar.blank() }

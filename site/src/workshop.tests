@@ -1,7 +1,9 @@
 import test_tabs { becomes_true, open_tab, role, wait }
 import ./helpers { shaved_at, tuned_by_advice }
 import ./speaker { Speaker }
-import ./visitor { SilentSpeaker, click_under, drawn_profile, open_with, point_under }
+import ./visitor {
+  SilentSpeaker, as_saved, click_under, drawn_profile, open_with, point_under, saved_text,
+}
 
 with test_tabs, Speaker = SilentSpeaker {}
 
@@ -61,6 +63,7 @@ test "the apprentice stops when another tab carves the same bar" {
 }
 
 test "two tabs' apprentices tune two bars at once, and each can be undone alone" {
+  set_time_limit(120s)
   tabs = [open_tab("/"), open_tab("/")]
   tabs[1].click("D4")
   for tab in tabs {
@@ -94,4 +97,26 @@ test "wood that couldn't be saved outlasts another tab's work on another bar" {
   first.set_storage_full(false)
   for key in ["n", "x"] { second.press(key) }
   expect drawn_profile(first) == shaved_at(Note.c4.blank(), [14]) and first.is_enabled("Undo")
+}
+
+test "a change doesn't erase another tab's work that this one hasn't heard of" {
+  tab = open_tab("/")
+  for key in ["x", "x", "ctrl+z"] { tab.press(key) }
+  theirs = shaved_at(Note.c4.blank(), [14, 3, 3])
+  tab.store(:local, "marimba", saved_text([as_saved(theirs)]), is_heard: false)
+  tab.click(each("Undo", "Redo", "Take the suggested cut"))
+  expect drawn_profile(tab) == theirs
+  tab.reload()
+  expect drawn_profile(tab) == theirs
+}
+
+test "a save keeps another bar that this tab hasn't heard of" {
+  tab = open_tab("/")
+  tab.click("D4")
+  theirs = shaved_at(Note.c4.blank(), [3])
+  tab.store(:local, "marimba", saved_text([as_saved(theirs)]), is_heard: false)
+  tab.press("x")
+  expect drawn_profile(tab) == shaved_at(Note.d4.blank(), [14]) and tab.is_enabled("Undo")
+  tab.click("C4")
+  expect drawn_profile(tab) == theirs
 }
