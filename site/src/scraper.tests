@@ -107,3 +107,50 @@ test "a held scraper stops as soon as the bar is in tune" {
   wait(2s)
   expect drawn_profile(tab) == tuned and heard() == ["C4"]
 }
+
+test "the scraper is let go each time that the window loses the focus" {
+  tab = open_tab("/")
+  for section in [5, 20] {
+    point_under(tab, section)
+    tab.pointer_down()
+    tab.hide()
+    wait(1s)
+    tab.show()
+    point_under(tab, section + 4)
+    tab.pointer_up()
+  }
+
+  expect drawn_profile(tab) == shaved_at(Note.c4.blank(), [5, 20])
+}
+
+test "a drag that's let go outside the picture ends there" {
+  tab = open_tab("/")
+  point_under(tab, 14)
+  tab.pointer_down()
+  tab.point_at(css("#bench"), 380.0, 400.0)
+  tab.pointer_up()
+  wait(1s)
+  point_under(tab, 20)
+  expect drawn_profile(tab) == shaved_at(Note.c4.blank(), [14])
+}
+
+test "a click that opens a menu carves nothing" {
+  tab = open_tab("/")
+  point_under(tab, 14)
+  tab.right_click(css("#bench"))
+  tab.key_down("ctrl")
+  click_under(tab, 14)
+  expect drawn_profile(tab) == Note.c4.blank()
+}
+
+test "the keys play in the middle of a drag, which is still one stroke" {
+  tab = open_tab("/")
+  point_under(tab, 10)
+  tab.pointer_down()
+  tab.press("g")
+  point_under(tab, 12)
+  expect heard() == ["rough G4"] and drawn_profile(tab) == shaved_at(Note.c4.blank(), [10, 12])
+  tab.pointer_up()
+  tab.click("Undo")
+  expect drawn_profile(tab) == Note.c4.blank()
+}
