@@ -6,6 +6,7 @@ The page works out each bar's main note and two overtones from its thickness, sh
 
     stet run --watch    # serves it at http://127.0.0.1:8080
     stet test           # runs the tests, some of them in Chromium
+    stet test --scripts # also listens to the built page
     stet prove          # proves the claims
 
 ## How to use it
@@ -43,7 +44,8 @@ The brief leaves these open, so this is what the page does.
 
 - The tones that the error is measured from. They're compared with the textbook's for an even bar, and to within 3 cents with an exact solution for generated carvings.
 - Taking every suggested cut tunes each of the eight fresh bars. It may not tune one that you've begun, since it looks just one shaving ahead.
-- Everything on the page: the gestures and where a stroke ends, the keys, the figures and drawings, the tunes, saving, and which tones are sent to the speaker. No test listens to what Web Audio makes of them.
+- Everything on the page: the gestures and where a stroke ends, the keys, the figures and drawings, the tunes, saving, and which tones are sent to the speaker.
+- The sound itself. test/sound.mjs records the built page in Chromium, and checks that a bar can be heard at the three pitches shown, that a rough one clunks and a tuned one rings, that a shaving can be heard, and that a chord of all eight, rough or tuned, doesn't clip. It can't tell whether they sound good.
 
 ## The code
 

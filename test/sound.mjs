@@ -1,0 +1,110 @@
+#!/usr/bin/env node
+// Listens to the built page. A page test only sees what's sent to the Speaker port, so this checks
+// the samples that Web Audio makes of it. They're rendered offline, so no timing can change them.
+import assert from "node:assert/strict"
+import { withTab } from "./support/chromium.mjs"
+
+const rate = 44100
+const silence = 0.001
+
+// This runs in the page, and gives it an AudioContext that records five seconds of its output. Like
+// one that a browser has blocked, it's silent until the page resumes it.
+function installRecorder() {
+  window.AudioContext = class extends OfflineAudioContext {
+    constructor() {
+      super(1, 5 * 44100, 44100)
+      window.recorder = this
+    }
+
+    async resume() { this.wasResumed = true }
+
+    async playUntil(seconds) {
+      const paused = this.suspend(seconds)
+      this.rendered = this.startRendering()
+      await paused
+    }
+
+    async playToEnd() {
+      if (!this.wasResumed) throw new Error("the page never resumed its AudioContext")
+      await super.resume()
+      return Array.from((await this.rendered).getChannelData(0))
+    }
+  }
+}
+
+// Gives three seconds of what the steps sound like. The page has no AudioContext until its first
+// sound, so a bar is struck and left to die away before them.
+async function listen(tab, steps) {
+  await tab.load()
+  await tab.press("k")
+  await tab.run(() => recorder.playUntil(2))
+  await steps()
+  const samples = await tab.run(() => recorder.playToEnd())
+  expectPeak("the first strike of a visit", during(samples, 0, 0.1), 0.05, 1)
+  expectPeak("what's left of that strike", during(samples, 1.95, 2), 0, silence)
+  expectPeak("the end of the recording", during(samples, 4.5, 5), 0, silence)
+  return during(samples, 2, 5)
+}
+
+const during = (samples, from, to) => samples.slice(from * rate, to * rate)
+
+function expectPeak(what, samples, least, most) {
+  const peak = samples.reduce((largest, sample) => Math.max(largest, Math.abs(sample)), 0)
+  assert(least <= peak && peak < most, `${what} peaks at ${peak}, outside ${least} to ${most}`)
+}
+
+function strengthAt(samples, hertz) {
+  let real = 0, imaginary = 0
+  samples.forEach((sample, i) => {
+    real += sample * Math.cos(2 * Math.PI * hertz * i / rate)
+    imaginary += sample * Math.sin(2 * Math.PI * hertz * i / rate)
+  })
+  return Math.hypot(real, imaginary)
+}
+
+// The strongest pitch within three semitones has to be this one, and stand well clear of the rest.
+function expectTone(samples, hertz) {
+  const start = during(samples, 0, 0.5)
+  const nearby = Array.from({ length: 121 }, (_, i) => 5 * i - 300)
+    .map(cents => ({ cents, strength: strengthAt(start, hertz * 2 ** (cents / 1200)) }))
+    .sort((a, b) => b.strength - a.strength)
+  const [strongest, median] = [nearby[0], nearby[60]]
+  assert(Math.abs(strongest.cents) <= 5, `the tone at ${hertz} Hz is ${strongest.cents} cents off`)
+  assert(strongest.strength > 8 * median.strength, `there's no clear tone at ${hertz} Hz`)
+}
+
+async function expectShownTones(tab, samples) {
+  const shown =
+    await tab.run(() => [...document.querySelectorAll(".hertz")].map(it => it.innerText))
+  assert.equal(shown.length, 3)
+  for (const pitch of shown) expectTone(samples, parseFloat(pitch))
+}
+
+await withTab(process.env.SITE, async tab => {
+  await tab.runBeforeEachLoad(installRecorder)
+
+  const rough = await listen(tab, () => tab.press("a"))
+  expectPeak("a rough bar", during(rough, 0, 0.05), 0.2, 1)
+  expectPeak("a rough bar after half a second", during(rough, 0.5, 1), 0, silence)
+  await expectShownTones(tab, rough)
+
+  // Anything past 1 is clipped.
+  const chord = () => tab.press("asdfghjk")
+  expectPeak("a chord of eight rough bars", await listen(tab, chord), 0.5, 1)
+
+  await tab.press(("c".repeat(90) + "n").repeat(8))
+  assert.equal(await tab.run(() => document.querySelector("#progress").innerText), "8 of 8 in tune")
+  expectPeak("a chord of eight tuned bars", await listen(tab, chord), 0.5, 1)
+
+  const tuned = await listen(tab, () => tab.press("a"))
+  expectPeak("a tuned bar after half a second", during(tuned, 0.5, 1), 0.04, 1)
+  await expectShownTones(tab, tuned)
+
+  // The pointer stays down, since the end of a stroke would strike the bar too.
+  const scrape = await listen(tab, async () => {
+    const box =
+      await tab.run(() => document.querySelector("#bench").getBoundingClientRect().toJSON())
+    await tab.pointerDown(box.x + box.width / 2, box.y + box.height * 0.8)
+  })
+  expectPeak("a shaving", scrape, 0.02, Infinity)
+})

@@ -1,0 +1,108 @@
+// Serves the built site on the loopback address, and drives it in a headless Chromium.
+import { spawn } from "node:child_process"
+import { once } from "node:events"
+import { mkdtemp, readFile, rm } from "node:fs/promises"
+import { createServer } from "node:http"
+import { tmpdir } from "node:os"
+import { extname, join } from "node:path"
+
+const contentTypes = { ".html": "text/html", ".js": "text/javascript", ".css": "text/css" }
+
+async function serve(site) {
+  const server = createServer(async (request, response) => {
+    const { pathname } = new URL(request.url, "http://127.0.0.1")
+    const file = join(site, pathname === "/" ? "index.html" : pathname)
+    const body = await readFile(file).catch(() => null)
+    const type = contentTypes[extname(file)] ?? "application/octet-stream"
+    response.writeHead(body ? 200 : 404, { "content-type": type }).end(body)
+  })
+  await once(server.listen(0, "127.0.0.1"), "listening")
+  return server
+}
+
+// Returns a function that sends one command of the DevTools protocol, and waits for its answer.
+function connect(browser) {
+  const waiting = new Map()
+  let lastId = 0
+  let unread = ""
+  browser.stdio[4].setEncoding("utf8").on("data", text => {
+    const messages = (unread + text).split("\0")
+    unread = messages.pop()
+    for (const message of messages.map(it => JSON.parse(it))) waiting.get(message.id)?.(message)
+  })
+  browser.on("exit", () => {
+    for (const answer of waiting.values()) answer({ error: { message: "Chromium quit" } })
+  })
+
+  return (method, params, sessionId) => new Promise((resolve, reject) => {
+    waiting.set(++lastId, ({ result, error }) =>
+      error ? reject(new Error(`${method}: ${error.message}`)) : resolve(result))
+    browser.stdio[3].write(JSON.stringify({ id: lastId, method, params, sessionId }) + "\0")
+  })
+}
+
+async function openTab(browser, url) {
+  const sendToBrowser = connect(browser)
+  const { targetId } = await sendToBrowser("Target.createTarget", { url: "about:blank" })
+  const { sessionId } = await sendToBrowser("Target.attachToTarget", { targetId, flatten: true })
+  const send = (method, params) => sendToBrowser(method, params, sessionId)
+  await send("Page.enable")
+
+  // Runs a function in the page, and gives its result.
+  async function run(code, ...args) {
+    const expression = `(${code})(...${JSON.stringify(args)})`
+    const { result, exceptionDetails } =
+      await send("Runtime.evaluate", { expression, awaitPromise: true, returnByValue: true })
+    if (exceptionDetails) throw new Error(exceptionDetails.exception.description)
+    return result.value
+  }
+
+  return {
+    run,
+    runBeforeEachLoad: code =>
+      send("Page.addScriptToEvaluateOnNewDocument", { source: `(${code})()` }),
+    async load() {
+      await send("Page.navigate", { url })
+      await run(async () => {
+        while (!document.querySelector("main")) await new Promise(wake => setTimeout(wake, 20))
+      })
+    },
+    // The keys come with no frame between them, so that hundreds take only seconds.
+    press: keys => run(keys => {
+      for (const key of keys) {
+        const event = new KeyboardEvent("keydown", { key, bubbles: true })
+        document.querySelector("main").dispatchEvent(event)
+      }
+    }, keys),
+    pointerDown: (x, y) => send("Input.dispatchMouseEvent", {
+      type: "mousePressed", button: "left", clickCount: 1, x, y,
+    }),
+  }
+}
+
+export async function withTab(site, use) {
+  const server = await serve(site)
+  const profile = await mkdtemp(join(tmpdir(), "marimba-"))
+  const flags = [
+    "--headless",
+    "--remote-debugging-pipe",
+    "--disable-background-networking",
+    "--window-size=1280,800",
+    `--user-data-dir=${profile}`,
+  ]
+
+  // Chromium is found and started by the same settings as for Stet's own page tests.
+  if (process.env.STET_NO_BROWSER_SANDBOX === "1") flags.push("--no-sandbox")
+  const program = process.env.CHROME ?? process.env.CHROME_PATH ?? "chromium"
+  const stdio = ["ignore", "ignore", "ignore", "pipe", "pipe"]
+  const browser = spawn(program, flags, { stdio, timeout: 300_000 })
+  const closed = once(browser, "close")
+  try {
+    await use(await openTab(browser, `http://127.0.0.1:${server.address().port}/`))
+  } finally {
+    browser.kill()
+    await closed
+    server.close()
+    await rm(profile, { recursive: true, force: true, maxRetries: 10 })
+  }
+}
