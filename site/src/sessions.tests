@@ -1,0 +1,188 @@
+// Compares the page with a plain model of README.md's rules, over shuffled visits. The claims on
+// Bars can't say whether a gesture calls the right method, or whether what's drawn and saved is the
+// result.
+import random
+import test_tabs { BrowserTab }
+import ./advice
+import ./helpers { even_bar }
+import ./notes { Note }
+import ./speaker { Speaker }
+import ./visitor { SilentSpeaker, as_saved, drawn_profile, open_with, point_under, saved_text }
+import ./wood { Profile, Section }
+
+with test_tabs, Speaker = SilentSpeaker {}
+
+// With so few places and just two bars, steps often meet.
+table Spot | section: Section {
+  left     | 10
+  center   | 14
+  right    | 17
+}
+
+type Step =
+  | click(Spot)
+  | drag_to(Spot)
+  | release
+  | take_suggestion
+  | undo
+  | redo
+  | fresh_bar
+  | other_bar
+  | cut_in_other_tab(is_same_bar: Bool)
+  | reload
+
+data ModelBar { wood: Profile, earlier: List<Profile> = [], later: List<Profile> = [] }
+
+data Model {
+  bars: List<ModelBar>,
+  bench: Int = 0,
+  is_pointer_down: Bool = false,
+  // Where the drag last cut, until something ends it.
+  last_cut: Section? = none,
+  has_drag_cut: Bool = false,
+}
+
+// Returns whether the wood changed.
+fn Model.change_to(edit self, next: Profile, is_new_step: Bool = true) -> Bool {
+  edit bar = @bars[@bench]
+  if next == bar.wood { return false }
+  if is_new_step { bar.earlier.push(bar.wood) }
+  bar.later.clear()
+  bar.wood = next
+  true
+}
+
+fn Model.cut(edit self, section: Section) {
+  next = wood.shaved(@bars[@bench].wood, section)
+  if @change_to(next, is_new_step: not @has_drag_cut) { @has_drag_cut = true }
+  @last_cut = section
+}
+
+fn Model.drag_to(edit self, tab: BrowserTab, section: Section) {
+  point_under(tab, section)
+  if not @is_pointer_down {
+    tab.pointer_down()
+    @is_pointer_down = true
+    @has_drag_cut = false
+    @cut(section)
+  }
+
+  while @last_cut is some(last) and (section - last).abs() >= 2 {
+    @cut(if section > last { last + 2 } else { last - 2 })
+  }
+}
+
+fn Model.release(edit self, tab: BrowserTab) {
+  if @is_pointer_down { tab.pointer_up() }
+  @is_pointer_down = false
+  @last_cut = none
+}
+
+// Takes the step on the page and in the model. Most steps may come in the middle of a drag.
+fn Model.follow(edit self, tab: BrowserTab, step: Step) {
+  note = Note.all[@bench]
+  match step {
+    :click(spot) => {
+      @release(tab)
+      @drag_to(tab, spot.section)
+      @release(tab)
+    }
+    :drag_to(spot) => @drag_to(tab, spot.section)
+    :release => @release(tab)
+    :take_suggestion => {
+      tab.press("c")
+      cut = advice.suggested_cut(note, @bars[@bench].wood) else return
+      expect @change_to(wood.shaved(@bars[@bench].wood, cut))
+      @last_cut = none
+    }
+    :undo => {
+      tab.press("ctrl+z")
+      edit bar = @bars[@bench]
+      if bar.earlier.pop() is some(earlier) { bar.later.push(replace(edit bar.wood, earlier)) }
+      @last_cut = none
+    }
+    :redo => {
+      tab.press("ctrl+shift+z")
+      edit bar = @bars[@bench]
+      if bar.later.pop() is some(later) { bar.earlier.push(replace(edit bar.wood, later)) }
+      @last_cut = none
+    }
+    :fresh_bar => if @change_to(note.blank()) {
+      tab.press_in("Fresh bar", "enter")
+      @last_cut = none
+    }
+    :other_bar => {
+      tab.press(if @bench == 0 { "n" } else { "b" })
+      @bench = 1 - @bench
+      @last_cut = none
+    }
+    :cut_in_other_tab(is_same_bar) => {
+      which = if is_same_bar { @bench } else { 1 - @bench }
+      theirs = wood.shaved(@bars[which].wood, 2)
+      if theirs == @bars[which].wood { return }
+      @bars[which] = ModelBar { wood: theirs }
+      if is_same_bar { @last_cut = none }
+      tab.store(:local, "marimba", saved_text(@bars.map(bar => as_saved(bar.wood))))
+    }
+    :reload => {
+      @release(tab)
+      tab.reload()
+      @bench = 0
+      for edit bar in @bars { bar = ModelBar { wood: bar.wood } }
+    }
+  }
+}
+
+const interruptions: List<Step> = [
+  :release,
+  :take_suggestion,
+  :undo,
+  :redo,
+  :fresh_bar,
+  :other_bar,
+  :cut_in_other_tab(true),
+  :cut_in_other_tab(false),
+  :reload,
+]
+
+// A visit takes seconds in Chromium, and a test with parameters would make 200 of them. To search
+// for longer, add seeds.
+test "the page's wood, history and saves agree with a plain model" {
+  set_time_limit(120s)
+  var dice = random.new(each(1..=6))
+  var deck = interruptions + [:undo, :undo, :redo]
+  for spot in Spot.all {
+    deck += [:click(spot), :drag_to(spot), :drag_to(spot), :drag_to(spot)]
+  }
+
+  dice.shuffle(edit deck)
+  compare_visit(deck)
+}
+
+test "they agree whatever comes in the middle of a drag" {
+  set_time_limit(120s)
+  interruption = each(interruptions)
+  compare_visit([:other_bar, :drag_to(:left), interruption, :drag_to(:right), :click(:center)])
+}
+
+fn compare_visit(steps: [Step]) {
+  // The first bar is two shavings from the minimum, so that some cuts are refused.
+  var model = Model { bars: [ModelBar { wood: even_bar(32) }, ModelBar { wood: even_bar(70) }] }
+  tab = open_with(model.bars.map(bar => as_saved(bar.wood)))
+  for step in steps { take_and_compare(edit model, tab, step) }
+
+  // Undoing everything shows just where each stroke began.
+  for _ in 0..2 {
+    while tab.is_enabled("Undo") { take_and_compare(edit model, tab, :undo) }
+    take_and_compare(edit model, tab, :other_bar)
+  }
+}
+
+fn take_and_compare(edit model: Model, tab: BrowserTab, step: Step) {
+  model.follow(tab, step)
+  bar = model.bars[model.bench]
+  expect drawn_profile(tab) == bar.wood
+  expect tab.is_disabled("Undo") == bar.earlier.is_empty()
+  expect tab.is_disabled("Redo") == bar.later.is_empty()
+  expect tab.stored(:local, "marimba") == saved_text(model.bars.map(it => as_saved(it.wood)))
+}
