@@ -1,5 +1,5 @@
-import test_tabs { becomes_true, open_tab, role, wait }
-import ./helpers { shaved_at, tuned_by_advice }
+import test_tabs { becomes_true, open_blank_tab, open_tab, role, wait }
+import ./helpers { even_bar, shaved_at, tuned_by_advice }
 import ./speaker { Speaker }
 import ./visitor {
   SilentSpeaker, as_saved, click_under, drawn_profile, open_with, point_under, saved_text,
@@ -20,6 +20,16 @@ test "a reload keeps the wood as it was last seen" {
 test "a saved bar that breaks the rules is replaced by a rough one" {
   tab = open_with([each(List.filled(29, 29), List.filled(29, 101), List.filled(28, 50))])
   expect drawn_profile(tab) == Note.c4.blank()
+}
+
+test "one bad thickness in what's saved makes the whole set rough, and the limits aren't bad" {
+  (thickness, is_kept) =
+    each(("30", true), ("100", true), ("29", false), ("101", false), ("50.5", false))
+  tab = open_blank_tab()
+  good = saved_text([List.filled(29, 60), List.filled(28, 50) + [77]])
+  tab.store(:local, "marimba", good.replace("77", thickness))
+  tab.visit("/")
+  expect drawn_profile(tab) == if is_kept { even_bar(60) } else { Note.c4.blank() }
 }
 
 test "two tabs keep each other's carving" {
