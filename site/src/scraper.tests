@@ -94,6 +94,17 @@ test "a second finger doesn't carve, and an interrupted touch stops digging" {
   expect drawn_profile(tab) == shaved_at(Note.c4.blank(), [14])
 }
 
+test "a second finger can't drag the scraper, or end the first one's stroke" {
+  tab = open_tab("/")
+  tab.finger_down(css("#bench"), 380.0, 200.0)
+  tab.finger_down(css("#bench"), 100.0, 200.0, finger: 2)
+  tab.finger_move(css("#bench"), 200.0, 200.0, finger: 2)
+  tab.finger_up(finger: 2)
+  tab.finger_move(css("#bench"), 428.0, 200.0)
+  tab.finger_up()
+  expect drawn_profile(tab) == shaved_at(Note.c4.blank(), [14, 16])
+}
+
 test "a held scraper stops as soon as the bar is in tune" {
   var nearly: wood.Profile = Note.c4.blank(), tuned: wood.Profile = Note.c4.blank(), last_cut = 0
   while advice.suggested_cut(:c4, tuned) is some(section) {

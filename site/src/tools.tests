@@ -44,6 +44,15 @@ test "the apprentice stops when it's interrupted" {
   expect tab.is_visible("Let the apprentice carve")
 }
 
+test "the apprentice carries on when the window loses the focus" {
+  tab = open_tab("/")
+  tab.click("Let the apprentice carve")
+  tab.hide()
+  cuts = Speaker.scrape.calls.size
+  wait(300ms)
+  expect Speaker.scrape.calls.size > cuts
+}
+
 test "a cut by hand takes over from the apprentice, as a step of its own" {
   tab = open_tab("/")
   tab.click("Let the apprentice carve")
@@ -66,6 +75,7 @@ test "a bar that's past saving says so, and offers no cut" {
   tab.click("Let the apprentice carve")
   expect becomes_true(60s, () => tab.is_visible("No single shaving helps"))
   expect tab.count(css("#suggestion")) == 0 and tab.is_disabled("Take the suggested cut")
+  expect becomes_true(1s, () => tab.is_visible("Let the apprentice carve"))
 }
 
 test "a tuned bar leads on to one that isn't" {
