@@ -36,15 +36,28 @@ The brief leaves these open, so this is what the page does.
 
 - Every thickness is a whole number from 30 to 100. A shaving takes one layer from just the sections that are given above, and leaves the rest as they were.
 - After a stroke of any length, or a swap for a fresh bar, undo brings back exactly the earlier wood and the earlier history. Redo exactly reverses undo.
-- Apart from undo itself and taking in another tab's work, the page changes wood only in such steps. Work on one bar leaves the other seven and their histories alone, and nothing is cut once a stroke has ended.
+- Apart from undo itself and taking in another tab's work, the page changes wood only in such steps. Work on one bar leaves the other seven and their histories alone, and no shaving is taken once a stroke has ended.
+- Taking in another tab's different wood for a bar drops just that bar's history, and ends any stroke on it.
 - No shaving leaves a smaller tuning error than the suggested one, each one to its left leaves a larger one, and there's no suggestion just when no shaving lowers the error. None is offered for a bar that's in tune, or where the wood is at the minimum. Working out the tones and the suggestion always ends, and never panics.
-- Given the whole cents by which each tone is off, the cuts are ranked by the sum of squares that's given above, and the error that's shown is its root, rounded up. Both are zero just when all three tones are within their limits.
+- Given the whole cents by which each tone is off, the cuts are ranked by the sum of squares that's given above, and the error in cents is its root, rounded up. Both are zero just when all three tones are within their limits.
+
+### Where the proofs stop
+
+- The suggestion is the best one by the tones that the page works out. Nothing proves that those are the right tones.
+- The rules of undo are proved of every method of `Bars`, the one record that holds the page's wood, and the compiler stops a handler from calling `Bars.new`. That doesn't say that a gesture calls the right method. Nor would it stop new code from putting back an old copy of the record, or from going around the methods inside bars.stet.
+
+## What's checked at run time
+
+- Saved wood is checked against rule 1 each time that it's read.
+- Some indexes and sums in the views, the gestures and the sound aren't proved safe, and would panic if they were wrong.
 
 ## What's only tested
 
-- The tones that the error is measured from. They're compared with the textbook's for an even bar, and to within 3 cents with an exact solution for generated carvings.
+- The tones that the error is measured from. They're compared with the textbook's for an even bar, and to within 3 cents with an exact solution for generated carvings and for jagged wood of any allowed thickness. Turning them into cents is tested on examples.
 - Taking every suggested cut tunes each of the eight fresh bars. It may not tune one that you've begun, since it looks just one shaving ahead.
-- Everything on the page: the gestures and where a stroke ends, the keys, the figures and drawings, the tunes, saving, and which tones are sent to the speaker.
+- The gestures, and where a stroke ends. A drag also ends if the window loses the focus, though the apprentice carries on. sessions.tests shuffles clicks, drags, keys, reloads and another tab's cuts, and compares what's drawn, saved and undone with a plain model.
+- Saving, including two tabs that carve at once, a tab that has missed another's save, and a full storage. Browsers have no lock on this storage, so if two tabs save within a few milliseconds, one may lose its last change and that bar's history. No test has that race.
+- The keys, the figures and drawings, the tunes, and which tones are sent to the speaker.
 - The sound itself. test/sound.mjs records the built page in Chromium, and checks that a bar can be heard at the three pitches shown, that a rough one clunks and a tuned one rings, that a shaving can be heard, and that a chord of all eight, rough or tuned, doesn't clip. It can't tell whether they sound good.
 
 ## The code
