@@ -1,0 +1,51 @@
+// The ways in which saved wood could be lost. These tests find what a tab has stored by looking, so
+// they hold however the saves are laid out.
+import test_tabs { BrowserTab, TabStorageArea, open_tab }
+import ./helpers { shaved_at }
+import ./notes { Note }
+import ./speaker { Speaker }
+import ./visitor { SilentSpeaker, drawn_profile }
+
+with test_tabs, Speaker = SilentSpeaker {}
+
+data Entry { area: TabStorageArea, name: Text, text: Text }
+
+fn entries(tab: BrowserTab) -> List<Entry> {
+  var found = List<Entry>()
+  for area in [TabStorageArea.local, TabStorageArea.unsent] {
+    for name in tab.stored_keys(area) {
+      text = tab.stored(area, name) else panic("a listed key has no text")
+      found.push(Entry { area, name, text })
+    }
+  }
+
+  found
+}
+
+// Shaves the middle of a bar, and returns what that wrote to the storage.
+fn shave(tab: BrowserTab, bar: Note) -> List<Entry> {
+  earlier = entries(tab)
+  tab.click(bar.label)
+  tab.press("x")
+  written = entries(tab).filter(entry => not earlier.has(entry))
+  expect not written.is_empty()
+  written
+}
+
+fn deliver(tab: BrowserTab, writes: [Entry]) {
+  for entry in writes { tab.store(entry.area, entry.name, entry.text) }
+}
+
+fn expect_shavings(tab: BrowserTab, bar: Note, count: Int) {
+  tab.click(bar.label)
+  expect drawn_profile(tab) == shaved_at(bar.blank(), List.filled(count, 14))
+}
+
+// A real tab's writes take a few milliseconds to reach another. Here the tabs are in different
+// browsers, so that the test can choose when they arrive.
+test "a cut outlasts another tab's save at the same moment" {
+  mine = open_tab("/")
+  _ = shave(mine, :c4)
+  deliver(mine, shave(open_tab("/", browser: "other"), :d4))
+  expect_shavings(mine, :c4, 1)
+}
