@@ -1,5 +1,6 @@
 // The ways in which saved wood could be lost. These tests find what a tab has stored by looking, so
 // they hold however the saves are laid out.
+import random
 import test_tabs { BrowserTab, TabStorageArea, open_tab }
 import ./helpers { shaved_at }
 import ./notes { Note }
@@ -48,4 +49,29 @@ test "a cut outlasts another tab's save at the same moment" {
   _ = shave(mine, :c4)
   deliver(mine, shave(open_tab("/", browser: "other"), :d4))
   expect_shavings(mine, :c4, 1)
+}
+
+test "tabs that carve different bars keep all their wood and history, however late each hears" {
+  set_time_limit(120s)
+  seed = each(0..8)
+  var dice = random.new(seed)
+  tabs = [open_tab("/"), open_tab("/", browser: "other")]
+  bars = [Note.all[seed], Note.all[(seed + 1 + dice.below(7)) % 8]]
+  var cuts = [0, 0], unheard = [List<Entry>(), List<Entry>()]
+  for _ in 0..8 {
+    i = dice.below(2)
+    unheard[i] += shave(tabs[i], bars[i])
+    cuts[i] += 1
+    if dice.below(3) == 0 { deliver(tabs[1 - i], replace(edit unheard[i], [])) }
+  }
+
+  for i, tab in tabs {
+    deliver(tab, unheard[1 - i])
+    tab.click(bars[i].label)
+    for _ in 0..cuts[i] { tab.click("Undo") }
+    expect_shavings(tab, bars[i], 0)
+    for _ in 0..cuts[i] { tab.click("Redo") }
+    tab.reload()
+    for j, bar in bars { expect_shavings(tab, bar, cuts[j]) }
+  }
 }
