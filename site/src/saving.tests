@@ -75,3 +75,14 @@ test "tabs that carve different bars keep all their wood and history, however la
     for j, bar in bars { expect_shavings(tab, bar, cuts[j]) }
   }
 }
+
+test "one bad number in one saved bar doesn't cost the others" {
+  tab = open_tab("/")
+  _ = shave(tab, :c4)
+  latest = shave(tab, :d4)[0]
+  (head, tail) = latest.text.cut_last(']')
+  deliver(tab, [Entry { ..latest, text: "{head}.5]{tail else ""}" }])
+  tab.reload()
+  expect_shavings(tab, :c4, 1)
+  expect_shavings(tab, :d4, 0)
+}
