@@ -86,3 +86,28 @@ test "one bad number in one saved bar doesn't cost the others" {
   expect_shavings(tab, :c4, 1)
   expect_shavings(tab, :d4, 0)
 }
+
+test "an open tab keeps its wood and history whatever happens to a save, and saves them again" {
+  set_time_limit(120s)
+  tab = open_tab("/")
+  for bar in [Note.c4, Note.c5] { _ = shave(tab, bar) }
+  entry = each(entries(tab))
+  damaged: List<Text?> = [
+    none,
+    "",
+    "null",
+    entry.text.first_bytes(entry.text.size / 2),
+    entry.text.replace("[", "[50,"),
+    entry.text.replace("99", "29"),
+    entry.text.replace("99", "101"),
+  ]
+  tab.store(entry.area, entry.name, each(damaged), is_heard: each(true, false))
+  _ = shave(tab, :g4)
+  for bar in [Note.c4, Note.c5] {
+    expect_shavings(tab, bar, 1)
+    expect tab.is_enabled("Undo")
+  }
+
+  tab.reload()
+  for bar in [Note.c4, Note.g4, Note.c5] { expect_shavings(tab, bar, 1) }
+}
