@@ -29,7 +29,7 @@ The brief leaves these open, so this is what the page does.
 - **A shaving** is one layer thick and five sections long. In a hollow, the curved blade also takes a layer from the walls: from a section that's 3, 4 or 5 from its center, if that's at least 8, 16 or 24 shavings thicker than the center. It spares any section that's at the minimum, and is refused if its center is.
 - **A bar is in tune** when its main note is within 10 cents of its goal, and its overtones are within 25 and 40 cents of 4 and 10 times that main note. The **tuning error** is the root of the summed squares of the whole cents by which they overstep those limits. Of two equally good cuts, the left one is suggested.
 - **Undo takes back a stroke:** a click, a whole drag, the apprentice's turn, or a swap for a fresh bar. Each bar has its own history, with no limit. A stroke stops by itself when the bar comes into tune.
-- **The wood is saved in the browser, but the history isn't.** A bar also loses its history if another tab carves it. If what's saved breaks rule 1, the whole set starts rough again.
+- **The wood is saved in the browser, but the history isn't.** A bar also loses its history if another tab carves it. Each bar is saved by itself, and a save that breaks rule 1 is ignored. A tab that's open keeps its wood if a save is damaged or removed, and saves it again with the next change. A set that an earlier version saved is read, whole or not at all, for the bars that have no save of their own.
 - **The bar is an ideal thin beam,** with no shear or twisting, so don't cut real wood from these numbers. The pitches and shapes are computed, while how loud and long each tone rings is a design choice. The picture exaggerates thickness and motion.
 
 ## What's proved
@@ -56,7 +56,7 @@ The brief leaves these open, so this is what the page does.
 - The tones that the error is measured from. They're compared with the textbook's for an even bar, and to within 3 cents with an exact solution for generated carvings and for jagged wood of any allowed thickness. Turning them into cents is tested on examples.
 - Taking every suggested cut tunes each of the eight fresh bars. It may not tune one that you've begun, since it looks just one shaving ahead.
 - The gestures, and where a stroke ends. A drag also ends if the window loses the focus, though the apprentice carries on. sessions.tests shuffles clicks, drags, keys, reloads and another tab's cuts, and compares what's drawn, saved and undone with a plain model.
-- Saving, including two tabs that carve at once, a tab that has missed another's save, and a full storage. Browsers have no lock on this storage, so if two tabs save within a few milliseconds, one may lose its last change and that bar's history. No test has that race.
+- Saving, including two tabs that carve at once, a tab that has missed another's save, and a full storage. saving.tests also delays and damages the saves. Browsers have no lock on this storage, so if two tabs change the same bar within a few milliseconds, one loses that change.
 - The keys, the figures and drawings, the tunes, and which tones are sent to the speaker.
 - The sound itself. test/sound.mjs records the built page in Chromium, and checks that a bar can be heard at the three pitches shown, that a rough one clunks and a tuned one rings, that a shaving can be heard, and that a chord of all eight, rough or tuned, doesn't clip. It can't tell whether they sound good.
 
@@ -70,6 +70,7 @@ It's in site/src, with the tests and styles beside the files that they're for.
 | vibration, tuning, timbre | From thickness to tones, error and sound |
 | notes, tunes, drawing | The eight bars, the scores, and a bar's outline |
 | workshop, scraper, mallet, controls | The state, and what changes it |
+| shelf | The wood that's saved in the browser |
 | app, bench, flex, tones, tools, marimba, player, guide | The views |
 | speaker | Web Audio, behind a port |
 

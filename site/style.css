@@ -53,6 +53,9 @@ b, strong, small { font-variant-numeric: tabular-nums }
 .guide h2 { color: var(--brass) }
 .guide p { margin-block: 0.6rem; color: var(--muted-foreground) }
 
+/* This floats, so that the bar doesn't move under the scraper when it appears. */
+.unsaved { position: fixed; inset: auto 1rem 1rem auto; z-index: 2; margin-left: 1rem; background: var(--background); pointer-events: none }
+
 @media (width < 62rem) {
   main { padding-inline: 0.5rem }
   .masthead, .band { padding-inline: 0.6rem }

@@ -7,6 +7,7 @@ import ./marimba { Marimba }
 import ./notes { Note }
 import ./player { Player }
 import ./scraper
+import ./shelf
 import ./speaker { Speaker, WebSpeaker }
 import ./tones { Tones }
 import ./tools { Tools }
@@ -47,6 +48,11 @@ view Page() {
       <Player/>
     </section>
     <Guide/>
+    if shelf.has_failed {
+      <p class="alert danger unsaved" role="alert">
+        "Your carving couldn't be saved on this device."
+      </p>
+    }
   </main>
 }
 

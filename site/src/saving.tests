@@ -9,6 +9,12 @@ import ./visitor { SilentSpeaker, drawn_profile }
 
 with test_tabs, Speaker = SilentSpeaker {}
 
+fn open_page(browser: Str = "tab") -> BrowserTab {
+  tab = open_tab("/", browser: browser)
+  tab.set_frame_rate(4)
+  tab
+}
+
 data Entry { area: TabStorageArea, name: Text, text: Text }
 
 fn entries(tab: BrowserTab) -> List<Entry> {
@@ -45,9 +51,9 @@ fn expect_shavings(tab: BrowserTab, bar: Note, count: Int) {
 // A real tab's writes take a few milliseconds to reach another. Here the tabs are in different
 // browsers, so that the test can choose when they arrive.
 test "a cut outlasts another tab's save at the same moment" {
-  mine = open_tab("/")
+  mine = open_page()
   _ = shave(mine, :c4)
-  deliver(mine, shave(open_tab("/", browser: "other"), :d4))
+  deliver(mine, shave(open_page(browser: "other"), :d4))
   expect_shavings(mine, :c4, 1)
 }
 
@@ -55,7 +61,7 @@ test "tabs that carve different bars keep all their wood and history, however la
   set_time_limit(120s)
   seed = each(0..8)
   var dice = random.new(seed)
-  tabs = [open_tab("/"), open_tab("/", browser: "other")]
+  tabs = [open_page(), open_page(browser: "other")]
   bars = [Note.all[seed], Note.all[(seed + 1 + dice.below(7)) % 8]]
   var cuts = [0, 0], unheard = [List<Entry>(), List<Entry>()]
   for _ in 0..8 {
@@ -77,7 +83,7 @@ test "tabs that carve different bars keep all their wood and history, however la
 }
 
 test "one bad number in one saved bar doesn't cost the others" {
-  tab = open_tab("/")
+  tab = open_page()
   _ = shave(tab, :c4)
   latest = shave(tab, :d4)[0]
   (head, tail) = latest.text.cut_last(']')
@@ -89,7 +95,7 @@ test "one bad number in one saved bar doesn't cost the others" {
 
 test "an open tab keeps its wood and history whatever happens to a save, and saves them again" {
   set_time_limit(120s)
-  tab = open_tab("/")
+  tab = open_page()
   for bar in [Note.c4, Note.c5] { _ = shave(tab, bar) }
   entry = each(entries(tab))
   damaged: List<Text?> = [

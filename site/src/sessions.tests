@@ -7,7 +7,9 @@ import ./advice
 import ./helpers { even_bar }
 import ./notes { Note }
 import ./speaker { Speaker }
-import ./visitor { SilentSpeaker, as_saved, drawn_profile, open_with, point_under, saved_text }
+import ./visitor {
+  SilentSpeaker, as_saved, drawn_profile, open_with, point_under, saved_text, store_bar, stored_bar,
+}
 import ./wood { Profile, Section }
 
 with test_tabs, Speaker = SilentSpeaker {}
@@ -122,7 +124,7 @@ fn Model.follow(edit self, tab: BrowserTab, step: Step) {
       if theirs == @bars[which].wood { return }
       @bars[which] = ModelBar { wood: theirs }
       if is_same_bar { @last_cut = none }
-      tab.store(:local, "marimba", saved_text(@bars.map(bar => as_saved(bar.wood))))
+      store_bar(tab, Note.all[which], as_saved(theirs))
     }
     :reload => {
       @release(tab)
@@ -184,5 +186,7 @@ fn take_and_compare(edit model: Model, tab: BrowserTab, step: Step) {
   expect drawn_profile(tab) == bar.wood
   expect tab.is_disabled("Undo") == bar.earlier.is_empty()
   expect tab.is_disabled("Redo") == bar.later.is_empty()
-  expect tab.stored(:local, "marimba") == saved_text(model.bars.map(it => as_saved(it.wood)))
+  for i, kept in model.bars {
+    expect stored_bar(tab, Note.all[i]) == saved_text(as_saved(kept.wood))
+  }
 }

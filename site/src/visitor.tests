@@ -29,16 +29,20 @@ fn name_of_pitch(hertz: F64) -> Text {
   "other"
 }
 
-// What the browser holds when these thicknesses are saved, from the lowest bar up.
-pub fn saved_text(profiles: [List<Int>]) -> Text {
-  var bars = Map<Text, List<Int>>()
-  for i, profile in profiles { bars[Note.all[i].label] = profile }
-  "\{\"bars\":{json.encode(bars)}}"
+// What the browser holds when a bar is saved with these thicknesses.
+pub fn saved_text(profile: List<Int>) -> Text { "\{\"profile\":{json.encode(profile)}}" }
+
+pub fn stored_bar(tab: BrowserTab, bar: Note) -> Text? { tab.stored(:local, "marimba/{bar.label}") }
+
+// Saves a bar as another tab would.
+pub fn store_bar(tab: BrowserTab, bar: Note, profile: List<Int>, is_heard: Bool = true) {
+  tab.store(:local, "marimba/{bar.label}", saved_text(profile), is_heard: is_heard)
 }
 
+// Opens the page with these thicknesses saved, from the lowest bar up.
 pub fn open_with(profiles: [List<Int>]) -> BrowserTab {
   tab = open_blank_tab()
-  tab.store(:local, "marimba", saved_text(profiles))
+  for i, profile in profiles { store_bar(tab, Note.all[i], profile) }
   tab.visit("/")
   tab
 }

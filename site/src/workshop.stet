@@ -1,20 +1,16 @@
 // The state of the eight bars, and which of them is on the bench.
-import json { Json }
 import storage
 import ./advice
 import ./bars { Bars, Carver }
 import ./notes { Note }
+import ./shelf
 import ./tuning { Offsets }
 import ./vibration
 import ./wood { Profile, Section }
 
-// The browser keeps each bar's wood under its note's label. The history isn't kept.
-data Saved { bars: Map<Text, Profile> = Map() }
-Saved is Json
+var set = Bars(Note.all.map(bar => shelf.profile_of(bar)))
 
-live saved = storage.slot("marimba", Saved {}, on.outside_change: follow_other_tab())
-
-var set = Bars(Note.all.map(bar => saved_profile(bar)))
+live other_tabs = storage.watch(shelf.key_prefix, on.outside_change: follow_other_tab())
 
 // The bar on the bench.
 pub live note = @set.note
@@ -50,19 +46,14 @@ pub fn start_over() { change_wood((edit it) => it.start_over(it.note.blank())) }
 // Changes the bar on the bench, and saves it. Another tab may have saved without this one hearing
 // of it yet, so that's taken in first. Otherwise one tab's work would replace the other's.
 fn change_wood<R: Owned>(change: fn(edit Bars) -> R) -> R {
-  @saved.read_again()
+  follow_other_tab()
   outcome = change(edit @set)
-  if @profile != saved_profile(@note) { save() }
+  shelf.save(bar => profile_of(bar))
   outcome
 }
 
-fn saved_profile(bar: Note) -> Profile { @saved.value.bars.get(bar.label) else bar.blank() }
-
-fn save() {
-  (label, latest) = (@note.label, @profile)
-  @saved.change(it => it.bars[label] = latest)
-}
-
 fn follow_other_tab() {
-  for bar in Note.all { @set.adopt(bar, saved_profile(bar)) }
+  for bar in Note.all {
+    if shelf.take_news(bar) is some(theirs) { @set.adopt(bar, theirs) }
+  }
 }

@@ -1,8 +1,9 @@
+import json
 import test_tabs { becomes_true, open_blank_tab, open_tab, role, wait }
 import ./helpers { even_bar, shaved_at, tuned_by_advice }
 import ./speaker { Speaker }
 import ./visitor {
-  SilentSpeaker, as_saved, click_under, drawn_profile, open_with, point_under, saved_text,
+  SilentSpeaker, as_saved, click_under, drawn_profile, open_with, point_under, store_bar,
 }
 
 with test_tabs, Speaker = SilentSpeaker {}
@@ -22,14 +23,29 @@ test "a saved bar that breaks the rules is replaced by a rough one" {
   expect drawn_profile(tab) == Note.c4.blank()
 }
 
-test "one bad thickness in what's saved makes the whole set rough, and the limits aren't bad" {
+test "one bad thickness makes just its own bar rough, and the limits aren't bad" {
+  (thickness, is_kept) = each((30, true), (100, true), (29, false), (101, false))
+  second = List.filled(28, 50) + [thickness]
+  tab = open_with([List.filled(29, 60), second])
+  expect drawn_profile(tab) == even_bar(60)
+  tab.click("D4")
+  expect as_saved(drawn_profile(tab)) == if is_kept { second } else { as_saved(Note.d4.blank()) }
+}
+
+test "a set that an earlier version saved is read if it keeps the rules, and is never written" {
   (thickness, is_kept) =
     each(("30", true), ("100", true), ("29", false), ("101", false), ("50.5", false))
+  (c4, d4) = (json.encode(List.filled(29, 60)), json.encode(List.filled(28, 50) + [77]))
+  earlier = "\{\"bars\":\{\"C4\":{c4},\"D4\":{d4.replace("77", thickness)}}}"
   tab = open_blank_tab()
-  good = saved_text([List.filled(29, 60), List.filled(28, 50) + [77]])
-  tab.store(:local, "marimba", good.replace("77", thickness))
+  tab.store(:local, "marimba", earlier)
   tab.visit("/")
+  for key in ["n", "x"] { tab.press(key) }
+  tab.click("Fresh bar")
+  tab.reload()
   expect drawn_profile(tab) == if is_kept { even_bar(60) } else { Note.c4.blank() }
+  tab.click("D4")
+  expect drawn_profile(tab) == Note.d4.blank() and tab.stored(:local, "marimba") == earlier
 }
 
 test "two tabs keep each other's carving" {
@@ -95,6 +111,7 @@ test "carving and undo go on while the browser's storage is full" {
   expect tab.has_text(role(:alert), "couldn't be saved")
   tab.set_storage_full(false)
   for key in ["n", "x"] { tab.press(key) }
+  expect tab.count(role(:alert), showing: "couldn't be saved") == 0
   tab.reload()
   expect drawn_profile(tab) == shaved_at(Note.c4.blank(), [14, 15])
 }
@@ -113,7 +130,7 @@ test "a change doesn't erase another tab's work that this one hasn't heard of" {
   tab = open_tab("/")
   for key in ["x", "x", "ctrl+z"] { tab.press(key) }
   theirs = shaved_at(Note.c4.blank(), [14, 3, 3])
-  tab.store(:local, "marimba", saved_text([as_saved(theirs)]), is_heard: false)
+  store_bar(tab, :c4, as_saved(theirs), is_heard: false)
   tab.click(each("Undo", "Redo", "Take the suggested cut"))
   expect drawn_profile(tab) == theirs
   tab.reload()
@@ -124,7 +141,7 @@ test "a save keeps another bar that this tab hasn't heard of" {
   tab = open_tab("/")
   tab.click("D4")
   theirs = shaved_at(Note.c4.blank(), [3])
-  tab.store(:local, "marimba", saved_text([as_saved(theirs)]), is_heard: false)
+  store_bar(tab, :c4, as_saved(theirs), is_heard: false)
   tab.press("x")
   expect drawn_profile(tab) == shaved_at(Note.d4.blank(), [14]) and tab.is_enabled("Undo")
   tab.click("C4")
