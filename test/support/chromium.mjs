@@ -5,6 +5,7 @@ import { mkdtemp, readFile, rm } from "node:fs/promises"
 import { createServer } from "node:http"
 import { tmpdir } from "node:os"
 import { extname, join } from "node:path"
+import { setTimeout as sleep } from "node:timers/promises"
 
 const contentTypes = { ".html": "text/html", ".js": "text/javascript", ".css": "text/css" }
 
@@ -80,9 +81,7 @@ async function openTab(browser, url) {
   }
 }
 
-export async function withTab(site, use) {
-  const server = await serve(site)
-  const profile = await mkdtemp(join(tmpdir(), "marimba-"))
+function startBrowser(profile) {
   const flags = [
     "--headless",
     "--remote-debugging-pipe",
@@ -95,14 +94,46 @@ export async function withTab(site, use) {
   if (process.env.STET_NO_BROWSER_SANDBOX === "1") flags.push("--no-sandbox")
   const program = process.env.CHROME ?? process.env.CHROME_PATH ?? "chromium"
   const stdio = ["ignore", "ignore", "ignore", "pipe", "pipe"]
-  const browser = spawn(program, flags, { stdio, timeout: 300_000 })
-  const closed = once(browser, "close")
+
+  // It gets a process group of its own, so that none of its processes outlives the kill.
+  const child = spawn(program, flags, { stdio, timeout: 300_000, detached: true })
+  const closed = once(child, "close")
+  return {
+    child,
+    async kill() {
+      if (child.exitCode === null && child.signalCode === null) process.kill(-child.pid, "SIGKILL")
+      await closed
+    },
+  }
+}
+
+// `use` is given a tab, and a function that kills the browser and opens a tab in it again.
+export async function withTab(site, use) {
+  const server = await serve(site)
+  const url = `http://127.0.0.1:${server.address().port}/`
+  const profile = await mkdtemp(join(tmpdir(), "marimba-"))
+  let browser = startBrowser(profile)
+
+  async function crashAndReopen() {
+    await browser.kill()
+    browser = startBrowser(profile)
+    return openTab(browser.child, url)
+  }
+
   try {
-    await use(await openTab(browser, `http://127.0.0.1:${server.address().port}/`))
+    await use(await openTab(browser.child, url), crashAndReopen)
   } finally {
-    browser.kill()
-    await closed
+    await browser.kill()
     server.close()
     await rm(profile, { recursive: true, force: true, maxRetries: 10 })
   }
+}
+
+// Whether a function that's run in the page gives true within about ten seconds.
+export async function becomesTrue(tab, condition, ...args) {
+  for (let tries = 0; tries < 100; tries++) {
+    if (await tab.run(condition, ...args)) return true
+    await sleep(100)
+  }
+  return false
 }

@@ -1,0 +1,22 @@
+#!/usr/bin/env node
+// Kills a real browser, which no page test can do, and looks for the carving when it starts again.
+import assert from "node:assert/strict"
+import { setTimeout as sleep } from "node:timers/promises"
+import { becomesTrue, withTab } from "./support/chromium.mjs"
+
+const isFinished = () => document.querySelector("#progress").innerText === "8 of 8 in tune"
+
+await withTab(process.env.SITE, async (tab, crashAndReopen) => {
+  await tab.load()
+
+  // Chromium puts a visit's first saves on disk after five seconds, and then waits for a minute.
+  await tab.press("c")
+  await sleep(6000)
+  await tab.press(("c".repeat(90) + "n").repeat(8))
+  assert(await becomesTrue(tab, isFinished), "the suggested cuts didn't tune the set")
+  await sleep(10_000)
+
+  const reopened = await crashAndReopen()
+  await reopened.load()
+  assert(await becomesTrue(reopened, isFinished), "the tuned set was lost in the crash")
+})
