@@ -39,6 +39,9 @@ pub fn take_news(bar: Note) -> Profile? {
 
 // Saves each bar whose wood isn't saved yet, including any that an earlier call couldn't save.
 pub fn save(wood_of: fn(Note) -> Profile) {
+  // In any other area, a browser that crashes can lose a minute of saves.
+  claim before Storage.set(area, _, _) { area == :unsent }
+
   @has_failed = false
   for bar in Note.all {
     profile = wood_of(bar)
