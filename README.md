@@ -6,7 +6,7 @@ The page works out each bar's main note and two overtones from its thickness, sh
 
     stet run --watch    # serves it at http://127.0.0.1:8080
     stet test           # runs the tests, some of them in Chromium
-    stet test --scripts # also listens to the built page
+    stet test --scripts # also listens to the built page, and crashes it
     stet prove          # proves the claims
 
 ## How to use it
@@ -38,6 +38,7 @@ The brief leaves these open, so this is what the page does.
 - After a stroke of any length, or a swap for a fresh bar, undo brings back exactly the earlier wood and the earlier history. Redo exactly reverses undo.
 - Apart from undo itself and taking in another tab's work, the page changes wood only in such steps. Work on one bar leaves the other seven and their histories alone, and no shaving is taken once a stroke has ended.
 - Taking in another tab's different wood for a bar drops just that bar's history, and ends any stroke on it.
+- The function that saves wood writes only to the part of the browser's storage that Stet brings back after a crash. That it's called after each change is only tested.
 - No shaving leaves a smaller tuning error than the suggested one, each one to its left leaves a larger one, and there's no suggestion just when no shaving lowers the error. None is offered for a bar that's in tune, or where the wood is at the minimum. Working out the tones and the suggestion always ends, and never panics.
 - Given the whole cents by which each tone is off, the cuts are ranked by the sum of squares that's given above, and the error in cents is its root, rounded up. Both are zero just when all three tones are within their limits.
 
@@ -57,6 +58,7 @@ The brief leaves these open, so this is what the page does.
 - Taking every suggested cut tunes each of the eight fresh bars. It may not tune one that you've begun, since it looks just one shaving ahead.
 - The gestures, and where a stroke ends. A drag also ends if the window loses the focus, though the apprentice carries on. sessions.tests shuffles clicks, drags, keys, reloads and another tab's cuts, and compares what's drawn, saved and undone with a plain model.
 - Saving, including two tabs that carve at once, a tab that has missed another's save, and a full storage. saving.tests also delays and damages the saves. Browsers have no lock on this storage, so if two tabs change the same bar within a few milliseconds, one loses that change.
+- A crash. test/crash.mjs kills Chromium ten seconds after a set is tuned, and finds it tuned on the next start.
 - The keys, the figures and drawings, the tunes, and which tones are sent to the speaker.
 - The sound itself. test/sound.mjs records the built page in Chromium, and checks that a bar can be heard at the three pitches shown, that a rough one clunks and a tuned one rings, that a shaving can be heard, and that a chord of all eight, rough or tuned, doesn't clip. It can't tell whether they sound good.
 

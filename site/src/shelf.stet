@@ -46,7 +46,7 @@ pub fn save(wood_of: fn(Note) -> Profile) {
   for bar in Note.all {
     profile = wood_of(bar)
     if profile == profile_of(bar) { continue }
-    if Storage.set(:local, key_of(bar), json.encode(SavedBar { profile })) {
+    if Storage.set(:unsent, key_of(bar), json.encode(SavedBar { profile })) {
       @last_seen[Int(bar)] = profile
     } else {
       @has_failed = true
@@ -57,5 +57,5 @@ pub fn save(wood_of: fn(Note) -> Profile) {
 fn key_of(bar: Note) -> Text { "{key_prefix}{bar.label}" }
 
 fn read_bar(bar: Note) -> Profile? {
-  json.try_decode<SavedBar>(try Storage.get(:local, key_of(bar)))?.profile
+  json.try_decode<SavedBar>(try Storage.get(:unsent, key_of(bar)))?.profile
 }

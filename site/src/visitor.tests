@@ -1,6 +1,6 @@
 // What the page tests share.
 import json
-import test_tabs { BrowserTab, css, open_blank_tab }
+import test_tabs { BrowserTab, css, open_tab }
 import ./notes { Note }
 import ./speaker { Speaker }
 import ./timbre { Partial }
@@ -32,18 +32,20 @@ fn name_of_pitch(hertz: F64) -> Text {
 // What the browser holds when a bar is saved with these thicknesses.
 pub fn saved_text(profile: List<Int>) -> Text { "\{\"profile\":{json.encode(profile)}}" }
 
-pub fn stored_bar(tab: BrowserTab, bar: Note) -> Text? { tab.stored(:local, "marimba/{bar.label}") }
+pub fn stored_bar(tab: BrowserTab, bar: Note) -> Text? {
+  tab.stored(:unsent, "marimba/{bar.label}")
+}
 
 // Saves a bar as another tab would.
 pub fn store_bar(tab: BrowserTab, bar: Note, profile: List<Int>, is_heard: Bool = true) {
-  tab.store(:local, "marimba/{bar.label}", saved_text(profile), is_heard: is_heard)
+  tab.store(:unsent, "marimba/{bar.label}", saved_text(profile), is_heard: is_heard)
 }
 
 // Opens the page with these thicknesses saved, from the lowest bar up.
 pub fn open_with(profiles: [List<Int>]) -> BrowserTab {
-  tab = open_blank_tab()
+  tab = open_tab("/")
   for i, profile in profiles { store_bar(tab, Note.all[i], profile) }
-  tab.visit("/")
+  tab.reload()
   tab
 }
 
