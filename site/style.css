@@ -54,7 +54,16 @@ b, strong, small { font-variant-numeric: tabular-nums }
 .guide p { margin-block: 0.6rem; color: var(--muted-foreground) }
 
 /* This floats, so that the bar doesn't move under the scraper when it appears. */
-.unsaved { position: fixed; inset: auto 1rem 1rem auto; z-index: 2; margin-left: 1rem; background: var(--background); pointer-events: none }
+.unsaved {
+  position: fixed;
+  inset: auto 1rem 1rem auto;
+  z-index: 2;
+  margin-left: 1rem;
+  background: var(--bad);
+  color: #2b0e03;
+  font-weight: 600;
+  pointer-events: none;
+}
 
 @media (width < 62rem) {
   main { padding-inline: 0.5rem }
