@@ -102,9 +102,7 @@ await withTab(process.env.SITE, async tab => {
 
   // The pointer stays down, since the end of a stroke would strike the bar too.
   const scrape = await listen(tab, async () => {
-    const box =
-      await tab.run(() => document.querySelector("#bench").getBoundingClientRect().toJSON())
-    await tab.pointerDown(box.x + box.width / 2, box.y + box.height * 0.8)
+    await tab.mouse("mousePressed", "left", ["left"], await tab.pointIn("#bench", 0.5, 0.8))
   })
   expectPeak("a shaving", scrape, 0.02, Infinity)
 })

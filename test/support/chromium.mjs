@@ -8,6 +8,7 @@ import { extname, join } from "node:path"
 import { setTimeout as sleep } from "node:timers/promises"
 
 const contentTypes = { ".html": "text/html", ".js": "text/javascript", ".css": "text/css" }
+const buttonBits = { left: 1, right: 2, middle: 4 }
 
 async function serve(site) {
   const server = createServer(async (request, response) => {
@@ -75,8 +76,16 @@ async function openTab(browser, url) {
         document.querySelector("main").dispatchEvent(event)
       }
     }, keys),
-    pointerDown: (x, y) => send("Input.dispatchMouseEvent", {
-      type: "mousePressed", button: "left", clickCount: 1, x, y,
+    // The point that's these fractions of the way across and down an element.
+    async pointIn(selector, across, down) {
+      const box =
+        await run(it => document.querySelector(it).getBoundingClientRect().toJSON(), selector)
+      return { x: box.x + box.width * across, y: box.y + box.height * down }
+    },
+    // `held` names the buttons that are down after the event.
+    mouse: (type, button, held, point) => send("Input.dispatchMouseEvent", {
+      type, button, buttons: held.reduce((bits, name) => bits | buttonBits[name], 0), ...point,
+      clickCount: type === "mouseMoved" ? 0 : 1,
     }),
   }
 }
