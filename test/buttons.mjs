@@ -10,13 +10,34 @@ async function outline() {
   return document.querySelector(".slot polygon").getAttribute("points")
 }
 
+// All that the page may hear of the left button's release. A menu swallows whatever comes after it
+// opens, until it's closed.
+const endings = [
+  [["mouseReleased", "left", []]],
+  [["mouseMoved", "none", []]],
+  [["mousePressed", "right", ["left", "right"]]],
+  ...["right", "middle"].map(other => [
+    ["mousePressed", other, ["left", other]],
+    ["mouseReleased", "left", [other]],
+  ]),
+]
+
 await withTab(process.env.SITE, async tab => {
   await tab.load()
-  const point = await tab.pointIn("#bench", 0.5, 0.8)
-  await tab.mouse("mousePressed", "left", ["left"], point)
-  await tab.mouse("mousePressed", "right", ["left", "right"], point)
-  await tab.mouse("mouseReleased", "left", ["right"], point)
-  const left = await tab.run(outline)
-  await sleep(1000)
-  assert(await tab.run(outline) === left, "the scraper went on carving")
+  const under = along => tab.pointIn("#bench", along, 0.8)
+  for (const ending of endings) {
+    for (const [stroke, end] of [["hold", await under(0.5)], ["drag", await under(0.7)]]) {
+      const what = `a ${stroke} that ends with ${JSON.stringify(ending)}`
+      const before = await tab.run(outline)
+      await tab.mouse("mousePressed", "left", ["left"], await under(0.5))
+      await tab.mouse("mouseMoved", "left", ["left"], end)
+      for (const event of ending) await tab.mouse(...event, end)
+      const carved = await tab.run(outline)
+      assert(carved !== before, `nothing was carved by ${what}`)
+
+      await sleep(700)
+      await tab.mouse("mouseMoved", "none", [], await under(0.2))
+      assert(await tab.run(outline) === carved, `the scraper went on after ${what}`)
+    }
+  }
 })
