@@ -6,7 +6,7 @@ The page works out each bar's main note and two overtones from its thickness, sh
 
     stet run --watch    # serves it at http://127.0.0.1:8080
     stet test           # runs the tests, some of them in Chromium
-    stet test --scripts # also listens to the built page, and crashes it
+    stet test --scripts # also tries the built page's sound, mouse buttons and a crash
     stet prove          # proves the claims
 
 ## How to use it
@@ -56,7 +56,7 @@ The brief leaves these open, so this is what the page does.
 
 - The tones that the error is measured from. They're compared with the textbook's for an even bar, and to within 3 cents with an exact solution for generated carvings and for jagged wood of any allowed thickness. Turning them into cents is tested on examples.
 - Taking every suggested cut tunes each of the eight fresh bars. It may not tune one that you've begun, since it looks just one shaving ahead.
-- The gestures, and where a stroke ends. A drag also ends if the window loses the focus, though the apprentice carries on. sessions.tests shuffles clicks, drags, keys, reloads and another tab's cuts, and compares what's drawn, saved and undone with a plain model.
+- The gestures, and where a stroke ends. A drag also ends if a second button is pressed (test/buttons.mjs) or the window loses the focus, though the apprentice carries on. sessions.tests shuffles clicks, drags, keys, reloads and another tab's cuts, and compares what's drawn, saved and undone with a plain model.
 - Saving, including two tabs that carve at once, a tab that has missed another's save, and a full storage. saving.tests also delays and damages the saves. Browsers have no lock on this storage, so if two tabs change the same bar within a few milliseconds, one loses that change.
 - A crash. test/crash.mjs kills Chromium ten seconds after a set is tuned, and finds it tuned on the next start.
 - The keys, the figures and drawings, the tunes, and which tones are sent to the speaker.

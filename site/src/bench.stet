@@ -19,6 +19,7 @@ pub view Bench() {
     on.pointermove={move(event)}
     on.pointerup={scraper.release(event.id)}
     on.pointercancel={scraper.release(event.id)}
+    on.lostpointercapture={if event.target_is_self { scraper.release(event.id) }}
   >
     <Blade/>
     <Plank/>
@@ -52,7 +53,8 @@ fn press(event: PointerEvent) {
 fn move(event: PointerEvent) {
   section = drawing.section_at(along_of(event))
   if scraper.is_held {
-    scraper.drag(event.id, section)
+    // A second button arrives as a move, and the first one's release may then never be reported.
+    if event.button > 0 { scraper.release(event.id) } else { scraper.drag(event.id, section) }
   } else if is_over_top(event) {
     mallet.aim(along_of(event))
   } else {
