@@ -82,6 +82,11 @@ async function openTab(browser, url) {
         await run(it => document.querySelector(it).getBoundingClientRect().toJSON(), selector)
       return { x: box.x + box.width * across, y: box.y + box.height * down }
     },
+    async tap(point) {
+      await send("Input.dispatchTouchEvent", { type: "touchStart", touchPoints: [point] })
+      await sleep(100)
+      await send("Input.dispatchTouchEvent", { type: "touchEnd", touchPoints: [] })
+    },
     // `held` names the buttons that are down after the event.
     mouse: (type, button, held, point) => send("Input.dispatchMouseEvent", {
       type, button, buttons: held.reduce((bits, name) => bits | buttonBits[name], 0), ...point,
@@ -95,6 +100,7 @@ function startBrowser(profile) {
     "--headless",
     "--remote-debugging-pipe",
     "--disable-background-networking",
+    "--autoplay-policy=document-user-activation-required",
     "--window-size=1280,800",
     `--user-data-dir=${profile}`,
   ]
