@@ -22,4 +22,8 @@ const expectHeard = (selector, down = 0.5) => withTab(process.env.SITE, async ta
   assert(isHeard, `a first tap on ${selector} is silent`)
 })
 
-await expectHeard(".bar")
+await expectHeard("#bench", 0.3)
+await expectHeard("#bench", 0.8)
+for (const button of [".bar", ".listen button", ".name", ".advice button", ".tunes button"]) {
+  await expectHeard(button)
+}
