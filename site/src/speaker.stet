@@ -35,6 +35,14 @@ fn open_output() -> Output? {
   out
 }
 
+// A finger strikes as it comes down, but a browser allows sound only once it has lifted.
+task wake_on_lifting {
+  loop {
+    await Window.wait_for(["pointerup"])
+    if @output is some(out) and out.context.state != :running { wake(out.context) }
+  }
+}
+
 // If the browser refuses, the next sound asks again.
 action wake(context: AudioContext) {
   overlap if running
