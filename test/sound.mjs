@@ -40,7 +40,7 @@ async function listen(tab, steps) {
   await tab.run(() => recorder.playUntil(2))
   await steps()
   const samples = await tab.run(() => recorder.playToEnd())
-  expectPeak("the first strike of a visit", during(samples, 0, 0.1), 0.05, 1)
+  expectPeak("the first strike of a visit", during(samples, 0, 0.1), 0.2, 1)
   expectPeak("what's left of that strike", during(samples, 1.95, 2), 0, silence)
   expectPeak("the end of the recording", during(samples, 4.5, 5), 0, silence)
   return during(samples, 2, 5)
