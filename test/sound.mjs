@@ -32,14 +32,19 @@ function installRecorder() {
   }
 }
 
+// Records a visit that has some steps at its start, and more after two seconds.
+async function record(tab, firstSteps, laterSteps) {
+  await tab.load()
+  await firstSteps()
+  await tab.run(() => recorder.playUntil(2))
+  await laterSteps()
+  return tab.run(() => recorder.playToEnd())
+}
+
 // Gives three seconds of what the steps sound like. The page has no AudioContext until its first
 // sound, so a bar is struck and left to die away before them.
 async function listen(tab, steps) {
-  await tab.load()
-  await tab.press("k")
-  await tab.run(() => recorder.playUntil(2))
-  await steps()
-  const samples = await tab.run(() => recorder.playToEnd())
+  const samples = await record(tab, () => tab.press("k"), steps)
   expectPeak("the first strike of a visit", during(samples, 0, 0.1), 0.2, 1)
   expectPeak("what's left of that strike", during(samples, 1.95, 2), 0, silence)
   expectPeak("the end of the recording", during(samples, 4.5, 5), 0, silence)
@@ -48,8 +53,10 @@ async function listen(tab, steps) {
 
 const during = (samples, from, to) => samples.slice(from * rate, to * rate)
 
+const peakOf = samples => samples.reduce((largest, it) => Math.max(largest, Math.abs(it)), 0)
+
 function expectPeak(what, samples, least, most) {
-  const peak = samples.reduce((largest, sample) => Math.max(largest, Math.abs(sample)), 0)
+  const peak = peakOf(samples)
   assert(least <= peak && peak < most, `${what} peaks at ${peak}, outside ${least} to ${most}`)
 }
 
@@ -87,6 +94,14 @@ await withTab(process.env.SITE, async tab => {
   expectPeak("a rough bar", during(rough, 0, 0.05), 0.2, 1)
   expectPeak("a rough bar after half a second", during(rough, 0.5, 1), 0, silence)
   await expectShownTones(tab, rough)
+
+  // Each sound is as loud at the start of a visit as it is later.
+  for (const button of [".bar", ".listen :last-child", ".tone-main .name", ".tone-second .name"]) {
+    const click = () => tab.run(it => document.querySelector(it).click(), button)
+    const twice = await record(tab, click, click)
+    const usual = peakOf(during(twice, 2, 5))
+    expectPeak(`a first click on ${button}`, during(twice, 0, 2), 0.9 * usual, 1.1 * usual)
+  }
 
   // Anything past 1 is clipped.
   const chord = () => tab.press("asdfghjk")
