@@ -25,6 +25,11 @@ pub WebSpeaker is Speaker {
 
 type Output { context: AudioContext, mix: GainNode, hiss: AudioBuffer }
 
+// A new limiter takes this many seconds to open, and muffles any sound that starts sooner.
+const warm_up = 0.06
+
+fn Output.start_time(self) -> F64 { max(@context.current_time, warm_up) }
+
 // A browser allows sound only after a click or a key press, so this is made for the first sound.
 var output: Output? = none
 
@@ -87,8 +92,8 @@ fn noise(context: AudioContext, seconds: F64, fade: F64) -> AudioBuffer {
 fn play_partial(out: Output, partial: Partial) {
   tone = OscillatorNode(out.context, frequency: partial.hertz)
   tone.connect(envelope(out, partial.loudness, partial.seconds))
-  tone.start()
-  tone.stop(out.context.current_time + partial.seconds)
+  tone.start(out.start_time())
+  tone.stop(out.start_time() + partial.seconds)
 }
 
 fn play_noise(out: Output, hertz: F64, loudness: F64, seconds: F64) {
@@ -96,16 +101,16 @@ fn play_noise(out: Output, hertz: F64, loudness: F64, seconds: F64) {
   band = BiquadFilterNode(out.context, type: :bandpass, frequency: hertz)
   source.connect(band)
   band.connect(envelope(out, loudness, seconds))
-  source.start()
+  source.start(out.start_time())
 }
 
 // A quick rise, and then a fall to about a thousandth over `seconds`.
 fn envelope(out: Output, loudness: F64, seconds: F64) -> GainNode {
-  now = out.context.current_time
+  start = out.start_time()
   volume = GainNode(out.context, gain: 0.0)
-  volume.gain.set_value_at_time(0.0, now)
-  volume.gain.linear_ramp_to_value_at_time(loudness, now + 0.003)
-  volume.gain.set_target_at_time(0.0, now + 0.003, seconds / 7.0)
+  volume.gain.set_value_at_time(0.0, start)
+  volume.gain.linear_ramp_to_value_at_time(loudness, start + 0.003)
+  volume.gain.set_target_at_time(0.0, start + 0.003, seconds / 7.0)
   volume.connect(out.mix)
   volume
 }
