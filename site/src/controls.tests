@@ -42,3 +42,10 @@ test "undo in the middle of a drag ends the drag" {
   tab.pointer_up()
   expect drawn_profile(tab) == Note.c4.blank()
 }
+
+test "the keyboard can strike the very middle, which leaves out the first overtone" {
+  tab = open_tab("/")
+  tab.press("v")
+  expect Speaker.ring.calls.size == 1
+  expect Speaker.ring.calls[0].args.partials.map(it => it.loudness > 0.03) == [true, false, true]
+}
