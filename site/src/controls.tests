@@ -1,7 +1,7 @@
 import test_tabs { css, open_tab, wait }
 import ./helpers { shaved_at, tuned_by_advice }
 import ./speaker { Speaker }
-import ./visitor { SilentSpeaker, drawn_profile, point_under }
+import ./visitor { SilentSpeaker, click_under, drawn_profile, point_under }
 
 with test_tabs, Speaker = SilentSpeaker {}
 
@@ -48,4 +48,28 @@ test "the keyboard can strike the very middle, which leaves out the first overto
   tab.press("v")
   expect Speaker.ring.calls.size == 1
   expect Speaker.ring.calls[0].args.partials.map(it => it.loudness > 0.03) == [true, false, true]
+}
+
+test "from end to end, the keys read, strike and shave just as the pointer does" {
+  set_time_limit(120s)
+  section = each(0, 3, 9, 14, 22, 28)
+  by_pointer = open_tab("/", browser: "pointer")
+  by_pointer.point_at(css("#bench"), 44.0 + 24.0 * F64(section), 66.0)
+  by_pointer.pointer_down()
+  by_pointer.pointer_up()
+  click_under(by_pointer, section)
+
+  by_keys = open_tab("/", browser: "keys")
+  for _ in 0..(section - 14).abs() {
+    by_keys.press(if section < 14 { "left" } else { "right" })
+  }
+
+  for key in ["v", "x"] { by_keys.press(key) }
+  expect by_keys.screen() == by_pointer.screen()
+  expect drawn_profile(by_keys) == drawn_profile(by_pointer)
+
+  // Each tab sounds its blow, and then a tap after its cut. A pointer is only good to a pixel.
+  sounds = Speaker.ring.calls.map(call => call.args.partials.map(it => it.loudness))
+  expect sounds.size == 4
+  for tone in 0..3 { expect (sounds[2][tone] - sounds[0][tone]).abs() < 0.02 }
 }
