@@ -12,7 +12,7 @@ The page works out each bar's main note and two overtones from its thickness, sh
 ## How to use it
 
 - **Carve** by clicking, dragging or holding under the big bar, until its three needles are in their green bands. The charts below it show what a shaving in each place would do.
-- **Strike** it by clicking its top. Where you hit it changes which tones you hear.
+- **Strike** it by clicking its top, or above the scraper with V. Where you hit it changes which tones you hear.
 - **Play** the set at any time with A S D F G H J K, or 1 to 8, or leave a tune running while you carve. Click a bar to put it on the bench.
 - **Get help** from the green mark, which is the suggested cut, or let the apprentice take one after another.
 

@@ -1,5 +1,6 @@
 // The keys that carve. They lie below the row that plays the bars.
 import widgets/shortcuts { Command }
+import ./drawing
 import ./mallet
 import ./notes { Note }
 import ./scraper
@@ -10,6 +11,7 @@ pub type Job =
   | move_right
   | shave
   | take_suggestion
+  | strike
   | undo
   | redo
   | previous_bar
@@ -20,6 +22,7 @@ pub const commands: List<Command<Job>> = [
   Command { id: :move_right, label: "Move the scraper right", keys: "right" },
   Command { id: :shave, label: "Shave at the scraper", keys: "x" },
   Command { id: :take_suggestion, label: "Shave at the green mark", keys: "c" },
+  Command { id: :strike, label: "Strike above the scraper", keys: "v" },
   Command { id: :previous_bar, label: "Previous bar", keys: "b" },
   Command { id: :next_bar, label: "Next bar", keys: "n" },
   Command { id: :undo, label: "Undo a stroke", keys: "mod+z" },
@@ -38,6 +41,7 @@ fn run(job: Job) {
     :move_right => scraper.move_to(scraper.place + 1)
     :shave => scraper.cut_once(scraper.place)
     :take_suggestion => scraper.take_suggested_cut()
+    :strike => mallet.strike(workshop.note, along: drawing.along_at(drawing.x_of(scraper.place)))
     :undo => workshop.undo()
     :redo => workshop.redo()
     :previous_bar => change_bar(-1)
