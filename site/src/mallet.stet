@@ -38,10 +38,15 @@ pub fn play_alone(tone: Tone) {
 
 pub fn play_goal() { Speaker.ring(timbre.goal(workshop.note)) }
 
-// The digits play too, for keyboards on which the letters aren't in a row.
 pub fn play_key(event: KeyEvent) {
-  if event.ctrl or event.meta or event.alt or event.repeat { return }
-  for i, note in Note.all {
-    if event.key.upper_ascii() == note.letter or event.code == "Digit{i + 1}" { strike(note) }
-  }
+  if bar_for_key(event) is some(note) { strike(note) }
+}
+
+// The digits play too, for keyboards on which the letters aren't in a row.
+fn bar_for_key(event: KeyEvent) -> Note? {
+  if event.ctrl or event.meta or event.alt or event.repeat { return none }
+  Note.all.first_where(note => {
+    digit = "{Int(note) + 1}"
+    event.key.upper_ascii() == note.letter or event.code == "Digit{digit}"
+  })
 }

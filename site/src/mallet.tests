@@ -25,3 +25,7 @@ test "a held key strikes once, and the browser's shortcuts don't strike" {
   tab.press("ctrl+a")
   expect heard() == ["rough E4"]
 }
+
+test "a digit on the number pad plays its bar" {
+  expect bar_for_key(KeyEvent { key: "3", code: "Numpad3" }) == :e4
+}
