@@ -29,3 +29,21 @@ test "a held key strikes once, and the browser's shortcuts don't strike" {
 test "a digit on the number pad plays its bar" {
   expect bar_for_key(KeyEvent { key: "3", code: "Numpad3" }) == :e4
 }
+
+test "each bar is played by any key that types its letter or digit, or is in its digit's place" {
+  for i, note in Note.all {
+    (letter, digit) = ("ASDFGHJK"[i..i + 1], "{i + 1}")
+    for (typed, place) in [
+      ("{letter}", "Key{letter}"),
+      (letter.lower_ascii(), "KeyQ"),
+      (digit, "Numpad{digit}"),
+      (digit, ""),
+      ("é", "Digit{digit}"),
+    ] {
+      expect bar_for_key(KeyEvent { key: typed, code: place }) == note
+    }
+
+    // Without Num Lock, the pad's keys move around the page.
+    expect bar_for_key(KeyEvent { key: "End", code: "Numpad{digit}" }) is none
+  }
+}
