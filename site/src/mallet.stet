@@ -47,6 +47,6 @@ fn bar_for_key(event: KeyEvent) -> Note? {
   if event.ctrl or event.meta or event.alt or event.repeat { return none }
   Note.all.first_where(note => {
     digit = "{Int(note) + 1}"
-    event.key.upper_ascii() == note.letter or event.code == "Digit{digit}"
+    event.key.upper_ascii() == note.letter or event.key == digit or event.code == "Digit{digit}"
   })
 }
