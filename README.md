@@ -9,6 +9,14 @@ The page works out each bar's main note and two overtones from its thickness, sh
     stet test --scripts # also tries the built page's sound, mouse buttons and a crash
     stet prove          # proves the claims
 
+## Questions for the owner
+
+The claims allow each of these, and the brief doesn't settle them.
+
+1. **Should Undo outlast a reload?** It doesn't, so a tuned bar is gone for good if someone spoils it or presses Fresh bar, and then reloads or carves it in another tab. The page could save the history, or ask before Fresh bar.
+2. **Is a fraction of a cent a help?** Tones are rounded to whole cents before the cuts are ranked. So the page may say that no shaving helps when one would gain about half a cent, or suggest one that's about a cent short of the best. Ranking by exact tones would end that, but would offer cuts that change no figure on the gauges.
+3. **Should the page warn before a bar is past saving?** The suggestion looks one shaving ahead, as the brief asks, and often can't finish a bar that was begun carelessly. The page says so only once no shaving helps.
+
 ## How to use it
 
 - **Carve** by clicking, dragging or holding under the big bar, until its three needles are in their green bands. The charts below it show what a shaving in each place would do.
