@@ -37,7 +37,7 @@ The brief leaves these open, so this is what the page does.
 - **A shaving** is one layer thick and five sections long. In a hollow, the curved blade also takes a layer from the walls: from a section that's 3, 4 or 5 from its center, if that's at least 8, 16 or 24 shavings thicker than the center. It spares any section that's at the minimum, and is refused if its center is.
 - **A bar is in tune** when its main note is within 10 cents of its goal, and its overtones are within 25 and 40 cents of 4 and 10 times that main note. The **tuning error** is the root of the summed squares of the whole cents by which they overstep those limits. Of two equally good cuts, the left one is suggested.
 - **Undo takes back a stroke:** a click, a whole drag, the apprentice's turn, or a swap for a fresh bar. Each bar has its own history, with no limit. A stroke stops by itself when the bar comes into tune.
-- **The wood is saved in the browser, but the history isn't.** A bar also loses its history if another tab carves it. Each bar is saved by itself, and a save that breaks rule 1 is ignored. A tab that's open keeps its wood if a save is damaged or removed, and saves it again with the next change. A set that an earlier version saved is read, whole or not at all, for the bars that have no save of their own.
+- **The wood is saved in the browser, but the history isn't.** A bar also loses its history if another tab carves it. Each bar is saved by itself, and a save that breaks rule 1 is ignored. A tab that's open keeps its wood if a bar's save is damaged or removed, and saves it again with the next change. A set that an earlier version saved is read, whole or not at all, for the bars that have no save of their own.
 - **The bar is an ideal thin beam,** with no shear or twisting, so don't cut real wood from these numbers. The pitches and shapes are computed, while how loud and long each tone rings is a design choice. The picture exaggerates thickness and motion.
 
 ## What's proved
