@@ -9,14 +9,6 @@ The page works out each bar's main note and two overtones from its thickness, sh
     stet test --scripts # also tries the built page's sound, mouse buttons and a crash
     stet prove          # proves the claims
 
-## Questions for the owner
-
-The claims allow each of these, and the brief doesn't settle them.
-
-1. **Should Undo outlast a reload?** It doesn't, so a tuned bar is gone for good if someone spoils it or presses Fresh bar, and then reloads or carves it in another tab. The page could save the history, or ask before Fresh bar.
-2. **Is a fraction of a cent a help?** Tones are rounded to whole cents before the cuts are ranked. So the page may say that no shaving helps when one would gain about half a cent, or suggest one that's about a cent short of the best. Ranking by exact tones would end that, but would offer cuts that change no figure on the gauges.
-3. **Should the page warn before a bar is past saving?** The suggestion looks one shaving ahead, as the brief asks, and often can't finish a bar that was begun carelessly. The page says so only once no shaving helps.
-
 ## How to use it
 
 - **Carve** by clicking, dragging or holding under the big bar, until its three needles are in their green bands. The charts below it show what a shaving in each place would do.
@@ -29,15 +21,22 @@ The keys for carving are listed at the foot of the page.
 ## The rules
 
 1. Thickness is kept in whole shavings of 0.25 mm, in 29 sections along each bar, and never drops below 30 shavings.
-2. Undo restores it exactly.
+2. Undo and Redo bring back exactly the wood that the bar had, step by step, whether or not there was a reload in between.
 3. The suggested cut is the single shaving that most reduces the tuning error, and none is offered if none helps.
+4. Nothing that's wrong with a saved history costs a bar its wood, or takes it below the safe minimum.
 
 The brief leaves these open, so this is what the page does.
 
 - **A shaving** is one layer thick and five sections long. In a hollow, the curved blade also takes a layer from the walls: from a section that's 3, 4 or 5 from its center, if that's at least 8, 16 or 24 shavings thicker than the center. It spares any section that's at the minimum, and is refused if its center is.
 - **A bar is in tune** when its main note is within 10 cents of its goal, and its overtones are within 25 and 40 cents of 4 and 10 times that main note. The **tuning error** is the root of the summed squares of the whole cents by which they overstep those limits. Of two equally good cuts, the left one is suggested.
-- **Undo takes back a stroke:** a click, a whole drag, the apprentice's turn, or a swap for a fresh bar. Each bar has its own history, with no limit. A stroke stops by itself when the bar comes into tune.
-- **The wood is saved in the browser, but the history isn't.** A bar also loses its history if another tab carves it. Each bar is saved by itself, and a save that breaks rule 1 is ignored. A tab that's open keeps its wood if a bar's save is damaged or removed, and saves it again with the next change. A set that an earlier version saved is read, whole or not at all, for the bars that have no save of their own.
+- **A fraction of a cent isn't a help.** Cuts are ranked by whole cents.
+- **The suggestion looks one shaving ahead.** The page gives no warning that a bar is past saving, until no shaving helps.
+- **Undo takes back a stroke:** a click, a whole drag, the apprentice's turn, or a swap for a fresh bar, which asks nothing first. Each bar has its own history, with no limit in a lone tab that stays open. A stroke stops by itself when the bar comes into tune.
+- **Each bar is saved in the browser with its history:** its nearest 300 Undo steps and its nearest 300 Redo steps. After a reload or in a new tab, a stroke that was under way has ended, and is one step. If there's room for the wood but not its history, the wood is saved alone, with no notice, and the history is tried again with the next change. Wood is never paired with other wood's history.
+- **A tab takes in another tab's work on a bar,** with that bar's saved history in place of its own, so Undo takes back the latest stroke, whichever tab made it. That includes work that left the wood as it was, such as a cut and its Undo. Any stroke on that bar ends, and the other seven are left alone. A tab that only learns of the work as Undo or Redo is pressed shows it and does no more.
+- **Saved wood that breaks rule 1 is ignored.** If the wood is good, but any of its history is unreadable or breaks rule 1, the bar opens with that wood and no history. A tab that's open keeps its wood and history if their save is damaged or removed, and saves them again with the next change.
+- **Saves from earlier versions** open with their wood and no history. A set that was saved under one key is read, whole or not at all, for the bars that have no save of their own.
+- **Saving has two limits.** If two tabs change one bar within milliseconds, one loses its change. Wood that couldn't be saved gives way if another tab carves that bar.
 - **The bar is an ideal thin beam,** with no shear or twisting, so don't cut real wood from these numbers. The pitches and shapes are computed, while how loud and long each tone rings is a design choice. The picture exaggerates thickness and motion.
 
 ## What's proved
