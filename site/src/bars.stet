@@ -4,6 +4,7 @@ must not panic
 
 import ./carving { Carving, can_be_undone, has_same_wood_and_history }
 import ./notes { Note }
+import ./saves { SavedBar, is_opened_from }
 import ./wood { Profile, Section }
 
 // There's only one stroke at a time, so each is a step of its own to undo.
@@ -33,15 +34,11 @@ spec fn differ_only_in(changed: Note, a: Bars, b: Bars) -> Bool {
   every bar: Note { bar == changed or identical(a.of(bar), b.of(bar)) }
 }
 
-pub fn Bars.new(profiles: [Profile]) -> Bars {
-  require profiles.size == Note.all.size
-  claim every bar: Note { is_just(result.of(bar), profiles[Int(bar)]) }
+pub fn Bars.new(saved: [SavedBar]) -> Bars {
+  require saved.size == Note.all.size
+  claim every bar: Note { is_opened_from(result.of(bar), saved[Int(bar)]) }
 
-  Bars { carvings: profiles.map(profile => Carving(profile)) }
-}
-
-spec fn is_just(bar: Carving, profile: Profile) -> Bool {
-  bar.profile == profile and bar.past.is_empty() and bar.undone.is_empty()
+  Bars { carvings: saved.map(bar => bar.opened()) }
 }
 
 pub fn Bars.of(self, bar: Note) -> read Carving { @carvings[Int(bar)] }
@@ -126,17 +123,23 @@ spec fn is_one_step_before(earlier: Carving, later: Carving) -> Bool {
     and earlier.undone == later.undone + [later.profile]
 }
 
-// Takes in a bar as another tab has left it. If that's different wood, the bar loses its history,
-// so that Undo can't erase the other tab's work, and any stroke on it ends.
-pub fn Bars.adopt(edit self, bar: Note, profile: Profile) {
+// Takes in a bar as another tab has left it, with its history, and ends any stroke on it. Returns
+// false, and changes nothing, for the same wood with no history, or with the one that this tab
+// would save, which may be the shorter.
+pub fn Bars.adopt(edit self, bar: Note, theirs: SavedBar) -> Bool {
+  spec was = (old self).of(bar)
   claim differ_only_in(bar, old self, self)
-  claim if profile == (old self).of(bar).profile {
-    identical(self, old self)
+  claim result
+    == (theirs.profile != was.profile or (theirs.has_history() and theirs != saves.of(was)))
+  claim if result {
+    is_opened_from(@of(bar), theirs) and @carver == if bar == @note { none } else { old @carver }
   } else {
-    is_just(@of(bar), profile) and @carver == if bar == @note { none } else { old @carver }
+    identical(self, old self)
   }
 
-  if profile == @of(bar).profile { return }
+  mine = saves.of(@of(bar))
+  if theirs == mine or theirs == mine.wood_alone() { return false }
   if bar == @note { @end_stroke() }
-  @carvings[Int(bar)] = Carving(profile)
+  @carvings[Int(bar)] = theirs.opened()
+  true
 }

@@ -26,7 +26,11 @@ pub spec fn has_same_wood_and_history(a: Carving, b: Carving) -> Bool {
   a.profile == b.profile and a.past == b.past and a.undone == b.undone
 }
 
-pub fn Carving.new(take profile: Profile, take past: List<Profile> = [], take undone: List<Profile> = []) -> Carving {
+pub fn Carving.new(
+  take profile: Profile,
+  take past: List<Profile> = [],
+  take undone: List<Profile> = [],
+) -> Carving {
   Carving { profile, past, undone }
 }
 

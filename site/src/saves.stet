@@ -10,12 +10,16 @@ const most_steps = 300
 // As in a Carving, each list has its nearest step last.
 pub data History { past: List<Profile>, undone: List<Profile> }
 
+const no_history = History { past: [], undone: [] }
+
 // The wood and its history are written as one text, so neither can be paired with another save's.
 // The wood has to come first, where `decode` looks for it.
-pub data SavedBar { profile: Profile, history: History = History { past: [], undone: [] } }
+pub data SavedBar { profile: Profile, history: History = no_history }
 pub SavedBar is Json { is_saved = true }
 
-pub fn SavedBar.has_history(self) -> Bool {
+pub fn SavedBar.wood_alone(self) -> SavedBar { SavedBar { ..self, history: no_history } }
+
+pub spec fn SavedBar.has_history(self) -> Bool {
   not (@history.past.is_empty() and @history.undone.is_empty())
 }
 

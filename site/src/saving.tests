@@ -86,7 +86,7 @@ test "one bad number in one saved bar doesn't cost the others" {
   tab = open_page()
   _ = shave(tab, :c4)
   latest = shave(tab, :d4)[0]
-  (head, tail) = latest.text.cut_last(']')
+  (head, tail) = latest.text.cut(']')
   deliver(tab, [Entry { ..latest, text: "{head}.5]{tail else ""}" }])
   tab.reload()
   expect_shavings(tab, :c4, 1)

@@ -1,6 +1,7 @@
 // Compares the page with a plain model of README.md's rules, over shuffled visits. The claims on
 // Bars can't say whether a gesture calls the right method, or whether what's drawn and saved is the
 // result.
+import json
 import random
 import test_tabs { BrowserTab }
 import ./advice
@@ -8,7 +9,8 @@ import ./helpers { even_bar }
 import ./notes { Note }
 import ./speaker { Speaker }
 import ./visitor {
-  SilentSpeaker, as_saved, drawn_profile, open_with, point_under, saved_text, store_bar, stored_bar,
+  SilentSpeaker, as_saved, drawn_profile, open_with, point_under, saved_text, store_text,
+  stored_bar,
 }
 import ./wood { Profile, Section }
 
@@ -34,6 +36,12 @@ type Step =
   | reload
 
 data ModelBar { wood: Profile, earlier: List<Profile> = [], later: List<Profile> = [] }
+
+// No visit here is long enough for a save to leave out a step.
+fn ModelBar.saved(self) -> Text {
+  if @earlier.is_empty() and @later.is_empty() { return saved_text(as_saved(@wood)) }
+  json.fill(`{"profile": ?, "history": {"past": ?, "undone": ?}}`, @wood, @earlier, @later)
+}
 
 data Model {
   bars: List<ModelBar>,
@@ -122,15 +130,14 @@ fn Model.follow(edit self, tab: BrowserTab, step: Step) {
       which = if is_same_bar { @bench } else { 1 - @bench }
       theirs = wood.shaved(@bars[which].wood, 2)
       if theirs == @bars[which].wood { return }
-      @bars[which] = ModelBar { wood: theirs }
+      @bars[which] = ModelBar { wood: theirs, earlier: @bars[which].earlier + [@bars[which].wood] }
       if is_same_bar { @last_cut = none }
-      store_bar(tab, Note.all[which], as_saved(theirs))
+      store_text(tab, Note.all[which], @bars[which].saved())
     }
     :reload => {
-      @release(tab)
       tab.reload()
+      @release(tab)
       @bench = 0
-      for edit bar in @bars { bar = ModelBar { wood: bar.wood } }
     }
   }
 }
@@ -186,7 +193,5 @@ fn take_and_compare(edit model: Model, tab: BrowserTab, step: Step) {
   expect drawn_profile(tab) == bar.wood
   expect tab.is_disabled("Undo") == bar.earlier.is_empty()
   expect tab.is_disabled("Redo") == bar.later.is_empty()
-  for i, kept in model.bars {
-    expect stored_bar(tab, Note.all[i]) == saved_text(as_saved(kept.wood))
-  }
+  for i, kept in model.bars { expect stored_bar(tab, Note.all[i]) == kept.saved() }
 }

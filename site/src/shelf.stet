@@ -1,15 +1,13 @@
-// The wood that's saved in the browser. The history isn't kept.
+// The bars that are saved in the browser, each with its history.
 // Each bar has a key of its own. There's no lock on this storage, so a tab that saved the whole set
 // could overwrite another tab's bar with a stale copy.
 import json { Json }
 import storage
 import ./notes { Note }
+import ./saves { SavedBar }
 import ./wood { Profile }
 
 pub const key_prefix = "marimba/"
-
-data SavedBar { profile: Profile }
-SavedBar is Json { is_saved = true }
 
 // Earlier versions of the page saved the whole set under one key, which is now just read once.
 data SavedSet { bars: Map<Text, Profile> = Map() }
@@ -18,44 +16,59 @@ SavedSet is Json
 live earlier_slot = storage.slot("marimba", SavedSet {})
 var earlier_set = @earlier_slot.value
 
-// What each bar's key held when this tab last read or wrote it.
-var last_seen = Note.all.map(bar => read_bar(bar))
+// What a bar's key held when this tab last read or wrote it. The text is kept so that a long
+// history isn't decoded again for every shaving.
+data Seen { text: Text?, saved: SavedBar? }
+
+var last_seen = Note.all.map(bar => seen_in(stored_text(bar)))
 
 // Whether the latest save left some wood unsaved.
 pub var has_failed = false
 
-pub fn profile_of(bar: Note) -> Profile {
-  @last_seen[Int(bar)] else @earlier_set.bars.get(bar.label) else bar.blank()
+pub fn saved_bar(bar: Note) -> SavedBar {
+  @last_seen[Int(bar)].saved
+    else SavedBar { profile: @earlier_set.bars.get(bar.label) else bar.blank() }
 }
 
-// The wood that has been saved for a bar since this tab last looked. A save that has gone or can't
-// be read isn't news, since the tab's own wood is then the only copy.
-pub fn take_news(bar: Note) -> Profile? {
-  found = read_bar(bar)
-  if found == @last_seen[Int(bar)] { return none }
-  @last_seen[Int(bar)] = found
+// What has been saved for a bar since this tab last looked. A save that has gone or can't be read
+// isn't news, since the tab's own wood is then the only copy.
+pub fn take_news(bar: Note, own_wood: Profile) -> SavedBar? {
+  text = stored_text(bar)
+  if text == @last_seen[Int(bar)].text { return none }
+  earlier = replace(edit @last_seen[Int(bar)], seen_in(text))
+  found = try @last_seen[Int(bar)].saved
+
+  // Wood that couldn't be saved doesn't give way to older wood whose history alone has changed.
+  if found.profile == earlier.saved?.profile and found.profile != own_wood { return none }
   found
 }
 
-// Saves each bar whose wood isn't saved yet, including any that an earlier call couldn't save.
-pub fn save(wood_of: fn(Note) -> Profile) {
+// Saves each bar that isn't saved yet, including any wood or history that an earlier call couldn't
+// save.
+pub fn save(latest_of: fn(Note) -> SavedBar) {
   // In any other area, a browser that crashes can lose a minute of saves.
   claim before Storage.set(area, _, _) { area == :unsent }
 
   @has_failed = false
   for bar in Note.all {
-    profile = wood_of(bar)
-    if profile == profile_of(bar) { continue }
-    if Storage.set(:unsent, key_of(bar), json.encode(SavedBar { profile })) {
-      @last_seen[Int(bar)] = profile
-    } else {
-      @has_failed = true
-    }
+    latest = latest_of(bar)
+    if store(bar, latest) or store(bar, latest.wood_alone()) { continue }
+    if saved_bar(bar).profile != latest.profile { @has_failed = true }
   }
 }
 
-fn key_of(bar: Note) -> Text { "{key_prefix}{bar.label}" }
+// Returns false if the browser refuses it.
+fn store(bar: Note, saved: SavedBar) -> Bool {
+  if saved == saved_bar(bar) { return true }
+  text = json.encode(saved)
+  if not Storage.set(:unsent, key_of(bar), text) { return false }
+  @last_seen[Int(bar)] = Seen { text, saved }
+  true
+}
 
-fn read_bar(bar: Note) -> Profile? {
-  json.try_decode<SavedBar>(try Storage.get(:unsent, key_of(bar)))?.profile
+fn key_of(bar: Note) -> Text { "{key_prefix}{bar.label}" }
+fn stored_text(bar: Note) -> Text? { Storage.get(:unsent, key_of(bar)) }
+
+fn seen_in(text: Text?) -> Seen {
+  Seen { text, saved: if text is some(found) { saves.decode(found) } else { none } }
 }

@@ -29,16 +29,21 @@ fn name_of_pitch(hertz: F64) -> Text {
   "other"
 }
 
-// What the browser holds when a bar is saved with these thicknesses.
+// What the browser holds when an earlier version has saved a bar with these thicknesses.
 pub fn saved_text(profile: List<Int>) -> Text { "\{\"profile\":{json.encode(profile)}}" }
 
 pub fn stored_bar(tab: BrowserTab, bar: Note) -> Text? {
   tab.stored(:unsent, "marimba/{bar.label}")
 }
 
-// Saves a bar as another tab would.
+// Writes a bar's save as another tab would.
+pub fn store_text(tab: BrowserTab, bar: Note, text: Str?, is_heard: Bool = true) {
+  tab.store(:unsent, "marimba/{bar.label}", text, is_heard: is_heard)
+}
+
+// The same for wood with no history.
 pub fn store_bar(tab: BrowserTab, bar: Note, profile: List<Int>, is_heard: Bool = true) {
-  tab.store(:unsent, "marimba/{bar.label}", saved_text(profile), is_heard: is_heard)
+  store_text(tab, bar, saved_text(profile), is_heard: is_heard)
 }
 
 // Opens the page with these thicknesses saved, from the lowest bar up.

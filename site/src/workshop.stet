@@ -3,14 +3,15 @@ import storage
 import ./advice
 import ./bars { Bars, Carver }
 import ./notes { Note }
+import ./saves
 import ./shelf
 import ./tuning { Offsets }
 import ./vibration
 import ./wood { Profile, Section }
 
-var set = Bars(Note.all.map(bar => shelf.profile_of(bar)))
+var set = Bars(Note.all.map(bar => shelf.saved_bar(bar)))
 
-live other_tabs = storage.watch(shelf.key_prefix, on.outside_change: follow_other_tab())
+live other_tabs = storage.watch(shelf.key_prefix, on.outside_change: _ = follow_other_tab())
 
 // The bar on the bench.
 pub live note = @set.note
@@ -37,23 +38,36 @@ pub fn begin_stroke(who: Carver) { @set.begin_stroke(who) }
 pub fn end_stroke() { @set.end_stroke() }
 
 // Returns false if nothing was cut.
-pub fn shave(center: Section) -> Bool { change_wood((edit it) => it.shave(center)) }
+pub fn shave(center: Section) -> Bool { change_wood((edit it, _) => it.shave(center)) }
 
-pub fn undo() { change_wood((edit it) => it.undo()) }
-pub fn redo() { change_wood((edit it) => it.redo()) }
-pub fn start_over() { change_wood((edit it) => it.start_over(it.note.blank())) }
+// Neither steps over another tab's work that this one has yet to show.
+pub fn undo() {
+  change_wood((edit it, was_behind) => if not was_behind { it.undo() })
+}
+
+pub fn redo() {
+  change_wood((edit it, was_behind) => if not was_behind { it.redo() })
+}
+
+pub fn start_over() { change_wood((edit it, _) => it.start_over(it.note.blank())) }
 
 // Changes the bar on the bench, and saves it. Another tab may have saved without this one hearing
-// of it yet, so that's taken in first. Otherwise one tab's work would replace the other's.
-fn change_wood<R: Owned>(change: fn(edit Bars) -> R) -> R {
-  follow_other_tab()
-  outcome = change(edit @set)
-  shelf.save(bar => profile_of(bar))
+// of it yet, so that's taken in first, and `change` is told if it touched this bar. Otherwise one
+// tab's work would replace the other's.
+fn change_wood<R: Owned>(change: fn(edit Bars, Bool) -> R) -> R {
+  was_behind = follow_other_tab()
+  outcome = change(edit @set, was_behind)
+  shelf.save(bar => saves.of(@set.of(bar)))
   outcome
 }
 
-fn follow_other_tab() {
+// Returns whether it took in work on the bar that's on the bench.
+fn follow_other_tab() -> Bool {
+  var is_bench_changed = false
   for bar in Note.all {
-    if shelf.take_news(bar) is some(theirs) { @set.adopt(bar, theirs) }
+    theirs = shelf.take_news(bar, profile_of(bar)) else continue
+    if @set.adopt(bar, theirs) and bar == @set.note { is_bench_changed = true }
   }
+
+  is_bench_changed
 }

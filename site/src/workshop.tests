@@ -57,7 +57,9 @@ test "two tabs keep each other's carving" {
   expect first.is_enabled("Undo")
   second.click("C4")
   click_under(second, 20)
-  expect drawn_profile(first) == shaved_at(Note.c4.blank(), [5, 20]) and first.is_disabled("Undo")
+  expect drawn_profile(first) == shaved_at(Note.c4.blank(), [5, 20])
+  first.click("Undo")
+  expect drawn_profile(first) == shaved_at(Note.c4.blank(), [5])
   first.click("D4")
   expect drawn_profile(first) == shaved_at(Note.d4.blank(), [9])
 }
@@ -81,11 +83,16 @@ test "the apprentice stops when another tab carves the same bar" {
   second = open_tab("/")
   first.click("Let the apprentice carve")
   wait(300ms)
+  by_apprentice = drawn_profile(second)
   second.press("x")
   left = drawn_profile(second)
   wait(1s)
   expect drawn_profile(first) == left and drawn_profile(second) == left
-  expect first.is_visible("Let the apprentice carve") and first.is_disabled("Undo")
+  expect first.is_visible("Let the apprentice carve")
+  first.click("Undo")
+  expect drawn_profile(first) == by_apprentice
+  first.click("Undo")
+  expect drawn_profile(first) == Note.c4.blank() and first.is_disabled("Undo")
 }
 
 test "two tabs' apprentices tune two bars at once, and each can be undone alone" {
