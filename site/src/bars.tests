@@ -26,3 +26,10 @@ test "another tab's wood ends a stroke only if it's new wood for that bar" {
   set.undo()
   expect set.of(:c4).profile == even_bar(60) and set.of(:d4).profile == even_bar(50)
 }
+
+test "a long history isn't cut short by another tab's save of the same steps" {
+  var set = even_set()
+  for i in 0..305 { set.start_over(even_bar(50 + i % 7)) }
+  expect not set.adopt(:c4, saves.of(set.bench()))
+  expect set.bench().past.size == 305
+}

@@ -1,0 +1,155 @@
+// Undo and Redo through reloads, other tabs and damaged saves. Full histories, and a storage that's
+// nearly full, are tried on the built page, in test/history.mjs.
+import test_tabs { BrowserTab, becomes_true, css, open_tab, role, wait }
+import ./helpers { tuned_by_advice }
+import ./notes { Note }
+import ./speaker { Speaker }
+import ./visitor {
+  SilentSpeaker, as_saved, drawn_profile, point_under, saved_text, store_text, stored_bar,
+}
+
+with test_tabs, Speaker = SilentSpeaker {}
+
+const undo = "ctrl+z"
+const redo = "ctrl+shift+z"
+
+fn open_and_press(keys: [Str]) -> BrowserTab {
+  tab = open_tab("/")
+  tab.set_frame_rate(4)
+  for key in keys { tab.press(key) }
+  tab
+}
+
+// The scraper stays at the middle, where C4 and D4 both begin 98 shavings thick.
+fn thickness(tab: BrowserTab) -> Int {
+  tab.texts(css("#thickness"))[0].cut(' ').0.to_int() else panic("the thickness isn't a number")
+}
+
+// Presses Undo or Redo until it's disabled, and returns the thickness after each press.
+fn steps(tab: BrowserTab, button: Str) -> List<Int> {
+  var found = List<Int>()
+  while tab.is_enabled(button) {
+    tab.click(button)
+    found.push(thickness(tab))
+  }
+
+  found
+}
+
+fn c4_text(tab: BrowserTab) -> Text { stored_bar(tab, :c4) else panic("C4 has no save") }
+
+// C4's save, with the first thickness in its history changed to 29.
+fn with_thin_step(tab: BrowserTab) -> Text {
+  c4_text(tab).replace("[[{Note.c4.blank()[0]},", "[[29,")
+}
+
+test "a tuned bar that was swapped for a fresh one can be brought back after a reload" {
+  set_time_limit(120s)
+  tab = open_and_press([])
+  tab.click("Let the apprentice carve")
+  expect becomes_true(20s, () => tab.is_visible("1 of 8 in tune"))
+  tab.click("Fresh bar")
+  tab.reload()
+  expect tab.is_visible("0 of 8 in tune")
+  tab.click("Undo")
+  expect drawn_profile(tab) == tuned_by_advice(:c4) and tab.is_visible("1 of 8 in tune")
+  tab.click("Undo")
+  expect drawn_profile(tab) == Note.c4.blank() and tab.is_disabled("Undo")
+}
+
+test "Undo and Redo both go on after a reload, or in a new tab" {
+  var tab = open_and_press(["x", "x", "x", undo])
+  if each(true, false) { tab.reload() } else { tab = open_tab("/") }
+  expect thickness(tab) == 96
+  expect steps(tab, "Redo") == [95]
+  expect steps(tab, "Undo") == [96, 97, 98]
+}
+
+test "a stroke that a reload cuts short is one step" {
+  tab = open_and_press(["x"])
+  point_under(tab, 14)
+  tab.pointer_down()
+  wait(1s)
+  tab.reload()
+  tab.pointer_up()
+  dug = thickness(tab)
+  expect dug < 94
+  tab.press("x")
+  expect steps(tab, "Undo") == [dug, 97, 98]
+}
+
+test "Undo takes back the latest stroke, whichever tab made it" {
+  tabs = [open_and_press([]), open_and_press([])]
+  for (i, key, left) in [(0, "x", 97), (0, "x", 96), (1, "x", 95), (0, undo, 96), (1, redo, 95)] {
+    tabs[i].press(key)
+    expect tabs.all(tab => thickness(tab) == left)
+  }
+}
+
+test "a tab that learns of work as Undo or Redo is pressed only shows it, even on the same wood" {
+  (cuts, shown, earlier) = each((4, 95, [96, 97, 98][..]), (2, 97, [98][..]))
+  tab = open_and_press(["x", "x", undo])
+  other = open_tab("/", browser: "other")
+  for key in List.filled(cuts + 1, "x") + [undo, undo] { other.press(key) }
+  store_text(tab, :c4, c4_text(other), is_heard: false)
+  tab.click(each("Undo", "Redo"))
+  expect thickness(tab) == shown
+  expect steps(tab, "Redo") == [shown - 1, shown - 2]
+  expect steps(tab, "Undo")[2..] == earlier
+}
+
+test "Undo goes ahead if the work that it learns of is on another bar" {
+  tab = open_and_press(["x"])
+  store_text(tab, :d4, saved_text(List.filled(29, 60)), is_heard: false)
+  expect steps(tab, "Undo") == [98]
+}
+
+test "a history that's too thin anywhere is dropped, and costs no wood and no other history" {
+  closed = open_and_press(["x", "x", "n", "x", "x"])
+  store_text(closed, :c4, with_thin_step(closed), is_heard: false)
+  closed.close()
+  tab = open_tab("/")
+  expect thickness(tab) == 96 and tab.is_disabled("Undo") and tab.is_disabled("Redo")
+  tab.press("n")
+  expect thickness(tab) == 96 and steps(tab, "Undo") == [97, 98]
+}
+
+test "an open tab keeps its history if the saved one goes bad, and saves it again" {
+  tab = open_and_press(["x", "x", undo])
+  good = c4_text(tab)
+  bad = each(
+    with_thin_step(tab),
+    good.first_bytes(good.size - 9),
+    saved_text(as_saved(drawn_profile(tab))),
+  )
+  store_text(tab, :c4, bad, is_heard: each(true, false))
+  for key in ["n", "x", "b"] { tab.press(key) }
+  expect c4_text(tab) == good
+  expect steps(tab, "Redo") == [96] and steps(tab, "Undo") == [97, 98]
+}
+
+test "other wood that comes with no good history isn't given this tab's" {
+  tab = open_and_press(["x", "x", undo])
+  other = open_tab("/", browser: "other")
+  for _ in 0..4 { other.press("x") }
+  store_text(tab, :c4, each(with_thin_step(other), saved_text(as_saved(drawn_profile(other)))))
+  expect thickness(tab) == 94 and tab.is_disabled("Undo") and tab.is_disabled("Redo")
+}
+
+test "wood that couldn't be saved outlasts a change to the older wood's saved history" {
+  tab = open_and_press(["x"])
+  tab.set_storage_full(true)
+  tab.press("x")
+  tab.set_storage_full(false)
+  store_text(tab, :c4, with_thin_step(tab).replace("[[29,", each("[[29,", "[[50,")))
+  expect thickness(tab) == 96 and steps(tab, "Undo") == [97, 98]
+}
+
+test "the notice of a failed save goes once Undo is back at the saved wood" {
+  tab = open_and_press([])
+  tab.set_storage_full(true)
+  tab.press("x")
+  expect tab.has_text(role(:alert), "couldn't be saved")
+  tab.press(undo)
+  expect tab.count(role(:alert), showing: "couldn't be saved") == 0
+}
