@@ -1,5 +1,5 @@
 // Undo and Redo through reloads, other tabs and damaged saves. Full histories, and a storage that's
-// nearly full, are tried on the built page, in test/history.mjs.
+// nearly full, are tried on the built page, in test/long_history.mjs and test/storage.mjs.
 import test_tabs { BrowserTab, becomes_true, css, open_tab, role, wait }
 import ./helpers { tuned_by_advice }
 import ./notes { Note }
