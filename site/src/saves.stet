@@ -54,3 +54,41 @@ pub fn decode(text: Str) -> SavedBar? {
 }
 
 pub proof fn reads_back(saved: SavedBar) { claim decode(json.encode(saved)) == saved }
+
+pub type Press = undo | redo
+
+// Any 300 presses of Undo and Redo do the same to a bar that's been saved and opened as to the bar
+// itself. The page never calls this. It shows that the functions that it does call add up to that.
+pub fn press_with_and_without_reload(bar: Carving, presses: [Press]) -> (Carving, Carving) {
+  require presses.size <= 300
+  claim agree_within(300 - presses.size, result.0, result.1)
+
+  var reloaded = of(bar).opened(), kept = bar
+  for count, press in presses {
+    invariant agree_within(300 - count, reloaded, kept)
+
+    match press {
+      :undo => {
+        reloaded.undo()
+        kept.undo()
+      }
+      :redo => {
+        reloaded.redo()
+        kept.redo()
+      }
+    }
+  }
+
+  (reloaded, kept)
+}
+
+// They have the same wood, and the same history for this many steps each way.
+spec fn agree_within(steps: Int, a: Carving, b: Carving) -> Bool {
+  a.profile == b.profile
+    and end_alike(steps, a.past, b.past)
+    and end_alike(steps, a.undone, b.undone)
+}
+
+spec fn end_alike(steps: Int, a: [Profile], b: [Profile]) -> Bool {
+  a[max(a.size - steps, 0)..] == b[max(b.size - steps, 0)..]
+}
