@@ -76,6 +76,12 @@ async function openTab(browser, url) {
         document.querySelector("main").dispatchEvent(event)
       }
     }, keys),
+    // Presses the key in the place `code`, on a layout where it types `key`.
+    async pressInPlace(key, code, { ctrl = false } = {}) {
+      for (const type of ["keyDown", "keyUp"]) {
+        await send("Input.dispatchKeyEvent", { type, key, code, modifiers: ctrl ? 2 : 0 })
+      }
+    },
     // The point that's these fractions of the way across and down an element.
     async pointIn(selector, across, down) {
       const box =
