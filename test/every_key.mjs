@@ -1,0 +1,68 @@
+#!/usr/bin/env node
+// Compares what the page does for every key of a US keyboard with what it does for other layouts.
+// It names none of the page's own keys, so it covers those that are added later.
+import assert from "node:assert/strict"
+import { withTab } from "./support/chromium.mjs"
+
+const usKeys = [
+  ...[..."abcdefghijklmnopqrstuvwxyz"].map(key => [key, `Key${key.toUpperCase()}`]),
+  ...[..."0123456789"].flatMap(key => [[key, `Digit${key}`], [key, `Numpad${key}`]]),
+  ["`", "Backquote"], ["-", "Minus"], ["=", "Equal"], ["[", "BracketLeft"], ["]", "BracketRight"],
+  ["\\", "Backslash"], [";", "Semicolon"], ["'", "Quote"], [",", "Comma"], [".", "Period"],
+  ["/", "Slash"], [" ", "Space"],
+]
+const modifiers = [
+  {}, { shiftKey: true }, { ctrlKey: true }, { ctrlKey: true, shiftKey: true }, { metaKey: true },
+  { altKey: true }, { repeat: true },
+]
+
+// These end with a Thai vowel mark, two Arabic letters on one key, and an Adlam letter.
+const foreign = ["ж", "Ж", "λ", "ç", "№", "ש", "\u0e34", "لا", "\u{1e922}"]
+
+// Says what a press does to C4 when it has a step to undo and one to redo, and then puts that back.
+async function effectOf(press) {
+  const all = selector => [...document.querySelectorAll(selector)]
+  const state = () => all(".slot polygon").map(it => it.getAttribute("points")) +
+    all(".summary")[0].textContent + all(".history button").map(it => it.disabled)
+  async function send(init) {
+    all("main")[0].dispatchEvent(new KeyboardEvent("keydown", { ...init, bubbles: true }))
+    await null
+  }
+
+  if (state() !== window.start) {
+    all(".bar")[0].click()
+    await null
+    all(".history button").at(-1).click()
+    for (const init of [{ key: "x" }, { key: "x" }, { key: "z", ctrlKey: true }]) await send(init)
+    window.start = state()
+  }
+
+  const flashes = all(".flash")
+  await send(press)
+  const struck = all(".flash").filter(it => !flashes.includes(it))
+  return `${struck.map(it => it.parentElement.ariaLabel)} ${state()}`
+}
+
+await withTab(process.env.SITE, async tab => {
+  await tab.load()
+  const effects = new Set()
+  for (const [key, code] of usKeys) {
+    for (const held of modifiers) {
+      const expected = await tab.run(effectOf, { key, code, ...held })
+      effects.add(expected)
+
+      // A foreign character goes by its place, and a US letter goes by itself in any place.
+      const alike = foreign.map(other => ({ key: other, code, ...held }))
+      if (code.startsWith("Key")) {
+        alike.push(...["KeyA", "KeyB", "KeyX"].map(other => ({ key, code: other, ...held })))
+      }
+      for (const press of alike) {
+        const isAlike = await tab.run(effectOf, press) === expected
+        assert(isAlike, `${JSON.stringify(press)} doesn't act as the US key ${key}`)
+      }
+    }
+  }
+
+  // Eight bars, two cuts, two changes of bar, Undo, Redo and nothing.
+  assert(effects.size >= 15, `only ${effects.size} effects were told apart`)
+})
