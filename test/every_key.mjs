@@ -19,7 +19,7 @@ const modifiers = [
 // These end with a Thai vowel mark, two Arabic letters on one key, and an Adlam letter.
 const foreign = ["ж", "Ж", "λ", "ç", "№", "ש", "\u0e34", "لا", "\u{1e922}"]
 
-// Says what a press does to C4 when it has a step to undo and one to redo, and then puts that back.
+// Says what a press does to C4 with the scraper at the middle, a step to undo and one to redo.
 async function effectOf(press) {
   const all = selector => [...document.querySelectorAll(selector)]
   const state = () => all(".slot polygon").map(it => it.getAttribute("points")) +
@@ -31,6 +31,9 @@ async function effectOf(press) {
 
   if (state() !== window.start) {
     all(".bar")[0].click()
+    const { x, width, bottom } = all("#bench")[0].getBoundingClientRect()
+    const underMiddle = { clientX: x + width / 2, clientY: bottom - 1, bubbles: true }
+    all("#bench")[0].dispatchEvent(new PointerEvent("pointermove", underMiddle))
     await null
     all(".history button").at(-1).click()
     for (const init of [{ key: "x" }, { key: "x" }, { key: "z", ctrlKey: true }]) await send(init)
