@@ -37,6 +37,7 @@ The brief leaves these open, so this is what the page does.
 - **Saved wood that breaks rule 1 is ignored.** If the wood is good, but any of its history is unreadable or breaks rule 1, the bar opens with that wood and no history. A tab that's open keeps its wood and history if their save is damaged or removed, and saves them again with the next change.
 - **Saves from earlier versions** open with their wood and no history. A set that was saved under one key is read, whole or not at all, for the bars that have no save of their own.
 - **Saving has two limits.** If two tabs change one bar within milliseconds, one loses its change. Wood that couldn't be saved gives way if another tab carves that bar.
+- **A key that types a character which isn't on a US keyboard** acts as the US key in its place. Any other goes by what it types, and the top row's digits also play by their places. One press never does two things.
 - **The bar is an ideal thin beam,** with no shear or twisting, so don't cut real wood from these numbers. The pitches and shapes are computed, while how loud and long each tone rings is a design choice. The picture exaggerates thickness and motion.
 
 ## What's proved

@@ -32,7 +32,21 @@ pub const commands: List<Command<Job>> = [
 var listener = shortcuts.Listener()
 
 pub fn press_key(event: KeyEvent) {
-  if @listener.press(event, commands) is some(job) { run(job) } else { mallet.play_key(event) }
+  press = KeyEvent { ..event, key: us_key(event) }
+  if @listener.press(press, commands) is some(job) { run(job) } else { mallet.play_key(press) }
+}
+
+// A key that types what a US keyboard can't stands for the US letter or digit in its place. Keys
+// that type nothing have names such as "Dead" and "ArrowLeft", and so stay as they are.
+fn us_key(event: KeyEvent) -> Text {
+  if event.key.is_ascii() { return event.key }
+  for kind in ["Key", "Digit", "Numpad"] {
+    if event.code.strip_prefix(kind) is some(label) and label.size == 1 {
+      return label.lower_ascii()
+    }
+  }
+
+  event.key
 }
 
 fn run(job: Job) {
