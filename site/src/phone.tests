@@ -1,7 +1,9 @@
 // The first screen of a phone.
 import test_tabs { BrowserTab, becomes_true, css, open_blank_tab }
+import ./helpers { even_bar, shaved_at, tuned_by_advice }
+import ./notes { Note }
 import ./speaker { Speaker }
-import ./visitor { SilentSpeaker }
+import ./visitor { SilentSpeaker, as_saved, store_bar }
 
 with test_tabs, Speaker = SilentSpeaker {}
 
@@ -33,4 +35,61 @@ test "the bar, its needles, Undo and the suggested cut are in sight, rough or tu
   tab.click("Let the apprentice carve")
   expect becomes_true(20s, () => tab.is_visible("1 of 8 in tune"))
   expect_bench_in_sight(tab)
+}
+
+// The last two give the longest figures.
+const shapes: List<List<Int>> = [
+  as_saved(even_bar(30)),
+  as_saved(shaved_at(even_bar(100), List.filled(70, 14))),
+  List.filled_by(29, i => if 9 <= i <= 19 { 100 } else { 31 }),
+  List.filled_by(29, i => if i == 14 { 31 } else { 100 }),
+]
+
+test "they keep their places, whatever the wood and the advice" {
+  set_time_limit(120s)
+  tab = open_phone()
+  places = tab.bounding_boxes(css("#bench, .track, .tools button"))
+  for bar in Note.all { store_bar(tab, bar, as_saved(tuned_by_advice(bar))) }
+  expect tab.is_visible("You've made a marimba!")
+  for bar in [Note.c4, Note.c5] {
+    for shape in [as_saved(tuned_by_advice(bar))] + shapes {
+      store_bar(tab, bar, shape)
+      expect_bench_in_sight(tab)
+      expect tab.bounding_boxes(css("#bench, .track, .tools button")) == places
+    }
+
+    tab.press("b")
+  }
+}
+
+test "the notice of a failed save covers none of them" {
+  tab = open_phone()
+  tab.set_storage_full(true)
+  tab.press("x")
+  notice = tab.bounding_box(css(".unsaved"))
+  expect notice.y >= 0.0 and notice.y + notice.height <= 720.0
+  expect not tab.bounding_boxes(css("#bench, .track, .tools button"))
+    .any(box => box.overlaps(notice))
+}
+
+test "all along the bar, the charts' figures are as large as other small text, and stand clear" {
+  set_time_limit(120s)
+  tab = open_phone()
+  width = each(320, 390, 560)
+  tab.resize(width, 720)
+  if each(false, true) { store_bar(tab, :c4, shapes[3]) }
+  small_text = tab.bounding_box(css(".legend .helps"))
+  for _ in 0..14 { tab.press("left") }
+  for _ in 0..29 {
+    others = tab.bounding_boxes(css(".shift, .legend, .name, .gauge"))
+    figures = tab.bounding_boxes(css(".chart text"))
+    expect figures.size == 3
+    for figure in figures {
+      expect figure.height >= small_text.height
+      expect figure.x >= 0.0 and figure.x + figure.width <= F64(width)
+      expect not others.any(other => other.overlaps(figure))
+    }
+
+    tab.press("right")
+  }
 }
