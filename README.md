@@ -38,6 +38,7 @@ The brief leaves these open, so this is what the page does.
 - **Saves from earlier versions** open with their wood and no history. A set that was saved under one key is read, whole or not at all, for the bars that have no save of their own.
 - **Saving has two limits.** If two tabs change one bar within milliseconds, one loses its change. Wood that couldn't be saved gives way if another tab carves that bar.
 - **A key that types a character which isn't on a US keyboard** acts as the US key in its place. Any other goes by what it types, and the top row's digits also play by their places. One press never does two things.
+- **On a phone** of 390 by 720, the first screen has the bar, its three needles, Undo and Take the suggested cut. The words of advice come below those buttons, and each chart's figure stands above its columns.
 - **The bar is an ideal thin beam,** with no shear or twisting, so don't cut real wood from these numbers. The pitches and shapes are computed, while how loud and long each tone rings is a design choice. The picture exaggerates thickness and motion.
 
 ## What's proved

@@ -87,7 +87,11 @@ b, strong, small { font-variant-numeric: tabular-nums }
 }
 
 @media (width < 36rem) {
+  .masthead p { font-size: 0.72rem; line-height: 1.2 }
   .stage > * { grid-column: 1 / -1 }
+
+  /* At the foot of the screen it would hide Undo. */
+  .unsaved { inset: 0.5rem 0.5rem auto; margin: 0 }
 }
 
 @media (prefers-reduced-motion: reduce) {

@@ -1,2 +1,6 @@
 svg { display: block; width: 100%; height: 2.3rem; fill: var(--tone) }
 .other-end { opacity: 0.16 }
+
+@media (width < 36rem) {
+  svg { height: 1.3rem }
+}

@@ -22,7 +22,8 @@ small { color: var(--muted-foreground); font-size: 0.78rem }
 
 /* A harmful column is hollow too, for people who can't tell red from green. */
 .shift.harms { fill-opacity: 0.2; stroke: currentColor }
-.chart text { fill: var(--foreground); font-size: 12px; text-anchor: middle }
+.chart text { fill: var(--foreground); font-size: 12px; text-anchor: middle; translate: 0 -7px }
+.chart .below { translate: 0 16px }
 
 .track { position: relative; height: 12px; margin-block: 6px 4px; border-radius: 6px; background: #ffffff14 }
 .allowance, .needle { position: absolute; left: 50%; translate: -50% }
@@ -44,5 +45,15 @@ small { color: var(--muted-foreground); font-size: 0.78rem }
 }
 
 @media (width < 36rem) {
-  .chart text { font-size: 20px }
+  .legend, .legend small, .line, .line small { line-height: 1.2 }
+
+  /* The figure has a strip of its own above the columns. Its size is in the chart's units, which
+     shrink with the screen, so it takes more of them on a narrower one. */
+  .chart { margin-top: 1.1rem; overflow: visible }
+  .chart text, .chart .below { font-size: calc(46px - 4.5vw); translate: 0 -34px }
+
+  /* The pitch goes beside the picture, since there's no room for it beside the name. */
+  .name { display: grid; grid-template-columns: 3.5rem minmax(0, 1fr); align-items: center }
+  .name .line { display: contents }
+  .name b { grid-column: 1 / -1; white-space: normal }
 }

@@ -69,9 +69,7 @@ view Chart(tone: Tone) {
         rx="2"
       />
     }
-    <text x={drawing.x_of(scraper.place)} y={if @here > 0.0 { 16 } else { -7 }}>
-      {signed(@here)}
-    </text>
+    <text x={drawing.x_of(scraper.place)} class.below={@here > 0.0}>{signed(@here)}</text>
   </svg>
 }
 

@@ -14,3 +14,12 @@ p { min-height: 2lh; color: var(--muted-foreground); font-size: 0.82rem }
 @media (width < 62rem) {
   .tools { order: 1; padding-inline: 0.6rem }
 }
+
+/* The buttons come before the words, so that they're on a phone's first screen. */
+@media (width < 36rem) {
+  .tools { grid-template-columns: repeat(2, minmax(0, 1fr)); padding-top: 0.3rem }
+  .advice { display: contents }
+  .advice button { padding-inline: 0.25rem; font-size: 0.85rem; line-height: 1.1; white-space: normal }
+  .advice > div { order: 1; padding: 0.4rem 0.75rem; border-radius: inherit; background: inherit }
+  .advice > div, .history { grid-column: 1 / -1 }
+}
