@@ -19,8 +19,8 @@ const modifiers = [
 // These end with a Thai vowel mark, two Arabic letters on one key, and an Adlam letter.
 const foreign = ["ж", "Ж", "λ", "ç", "№", "ש", "\u0e34", "لا", "\u{1e922}"]
 
-// Says what a press does to C4 with the scraper at the middle, a step to undo and one to redo.
-async function effectOf(press) {
+// Says what each press does to C4 with the scraper at the middle, a step to undo and one to redo.
+async function effectsOf(presses) {
   const all = selector => [...document.querySelectorAll(selector)]
   const state = () => all(".slot polygon").map(it => it.getAttribute("points")) +
     all(".summary")[0].textContent + all(".history button").map(it => it.disabled)
@@ -29,7 +29,7 @@ async function effectOf(press) {
     await null
   }
 
-  if (state() !== window.start) {
+  async function reset() {
     all(".bar")[0].click()
     const { x, width, bottom } = all("#bench")[0].getBoundingClientRect()
     const underMiddle = { clientX: x + width / 2, clientY: bottom - 1, bubbles: true }
@@ -40,10 +40,15 @@ async function effectOf(press) {
     window.start = state()
   }
 
-  const flashes = all(".flash")
-  await send(press)
-  const struck = all(".flash").filter(it => !flashes.includes(it))
-  return `${struck.map(it => it.parentElement.ariaLabel)} ${state()}`
+  const effects = []
+  for (const press of presses) {
+    if (state() !== window.start) await reset()
+    const flashes = all(".flash")
+    await send(press)
+    const struck = all(".flash").filter(it => !flashes.includes(it))
+    effects.push(`${struck.map(it => it.parentElement.ariaLabel)} ${state()}`)
+  }
+  return effects
 }
 
 await withTab(process.env.SITE, async tab => {
@@ -51,17 +56,15 @@ await withTab(process.env.SITE, async tab => {
   const effects = new Set()
   for (const [key, code] of usKeys) {
     for (const held of modifiers) {
-      const expected = await tab.run(effectOf, { key, code, ...held })
-      effects.add(expected)
-
       // A foreign character goes by its place, and a US letter goes by itself in any place.
       const alike = foreign.map(other => ({ key: other, code, ...held }))
       if (code.startsWith("Key")) {
         alike.push(...["KeyA", "KeyB", "KeyX"].map(other => ({ key, code: other, ...held })))
       }
-      for (const press of alike) {
-        const isAlike = await tab.run(effectOf, press) === expected
-        assert(isAlike, `${JSON.stringify(press)} doesn't act as the US key ${key}`)
+      const [expected, ...found] = await tab.run(effectsOf, [{ key, code, ...held }, ...alike])
+      effects.add(expected)
+      for (const [i, press] of alike.entries()) {
+        assert(found[i] === expected, `${JSON.stringify(press)} doesn't act as the US key ${key}`)
       }
     }
   }
