@@ -3,6 +3,7 @@
 import assert from "node:assert/strict"
 import { setTimeout as sleep } from "node:timers/promises"
 import { becomesTrue, withTab } from "./support/chromium.mjs"
+import { click } from "./support/workshop.mjs"
 
 const isFinished = () => document.querySelector("#progress").innerText === "8 of 8 in tune"
 
@@ -19,4 +20,5 @@ await withTab(process.env.SITE, async (tab, crashAndReopen) => {
   const reopened = await crashAndReopen()
   await reopened.load()
   assert(await becomesTrue(reopened, isFinished), "the tuned set was lost in the crash")
+  assert.equal(await reopened.run(click, "Undo", 20), 20, "the history was lost in the crash")
 })
