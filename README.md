@@ -6,7 +6,7 @@ The page works out each bar's main note and two overtones from its thickness, sh
 
     stet run --watch    # serves it at http://127.0.0.1:8080
     stet test           # runs the tests, some of them in Chromium
-    stet test --scripts # also tries the built page's sound, mouse buttons and a crash
+    stet test --scripts # also tries the built page's sound, keys, mouse buttons, storage and a crash
     stet prove          # proves the claims
 
 ## How to use it
@@ -25,14 +25,14 @@ The keys for carving are listed at the foot of the page.
 3. The suggested cut is the single shaving that most reduces the tuning error, and none is offered if none helps.
 4. Nothing that's wrong with a saved history costs a bar its wood, or takes it below the safe minimum.
 
-The brief leaves these open, so this is what the page does.
+In more detail:
 
 - **A shaving** is one layer thick and five sections long. In a hollow, the curved blade also takes a layer from the walls: from a section that's 3, 4 or 5 from its center, if that's at least 8, 16 or 24 shavings thicker than the center. It spares any section that's at the minimum, and is refused if its center is.
 - **A bar is in tune** when its main note is within 10 cents of its goal, and its overtones are within 25 and 40 cents of 4 and 10 times that main note. The **tuning error** is the root of the summed squares of the whole cents by which they overstep those limits. Of two equally good cuts, the left one is suggested.
 - **A fraction of a cent isn't a help.** Cuts are ranked by whole cents.
 - **The suggestion looks one shaving ahead.** The page gives no warning that a bar is past saving, until no shaving helps.
 - **Undo takes back a stroke:** a click, a whole drag, the apprentice's turn, or a swap for a fresh bar, which asks nothing first. Each bar has its own history, with no limit in a lone tab that stays open. A stroke stops by itself when the bar comes into tune.
-- **Each bar is saved in the browser with its history:** its nearest 300 Undo steps and its nearest 300 Redo steps. After a reload or in a new tab, a stroke that was under way has ended, and is one step. If there's room for the wood but not its history, the wood is saved alone, with no notice, and the history is tried again with the next change. Wood is never paired with other wood's history.
+- **Each bar is saved in the browser with its history:** its nearest 300 Undo steps and its nearest 300 Redo steps. After a reload or in a new tab, a stroke that was under way has ended, and is one step. If there's room for the wood but not its history, the wood is saved alone, with no notice, and the history is tried again with the next change. Wood is never paired with other wood's history, and no bar's saved history is dropped to make room for another bar.
 - **A tab takes in another tab's work on a bar,** with that bar's saved history in place of its own, so Undo takes back the latest stroke, whichever tab made it. That includes work that left the wood as it was, such as a cut and its Undo. Any stroke on that bar ends, and the other seven are left alone. A tab that only learns of the work as Undo or Redo is pressed shows it and does no more.
 - **Saved wood that breaks rule 1 is ignored.** If the wood is good, but any of its history is unreadable or breaks rule 1, the bar opens with that wood and no history. A tab that's open keeps its wood and history if their save is damaged or removed, and saves them again with the next change.
 - **Saves from earlier versions** open with their wood and no history. A set that was saved under one key is read, whole or not at all, for the bars that have no save of their own.
@@ -46,7 +46,8 @@ The brief leaves these open, so this is what the page does.
 - Every thickness is a whole number from 30 to 100. A shaving takes one layer from just the sections that are given above, and leaves the rest as they were.
 - After a stroke of any length, or a swap for a fresh bar, undo brings back exactly the earlier wood and the earlier history. Redo exactly reverses undo.
 - Apart from undo itself and taking in another tab's work, the page changes wood only in such steps. Work on one bar leaves the other seven and their histories alone, and no shaving is taken once a stroke has ended.
-- Taking in another tab's different wood for a bar drops just that bar's history, and ends any stroke on it.
+- A save holds a bar's wood and just its nearest 300 steps each way, and its text reads back as it was written. A bar that's opened from it has no stroke under way, and any 300 presses of Undo and Redo give it the same wood as they would have given the bar that was saved.
+- Taking in another tab's save gives that bar its wood and history, ends any stroke on it, and leaves the other seven alone. A save changes nothing just when it has the same wood, with no history or with the one that this tab would save.
 - The function that saves wood writes only to the part of the browser's storage that Stet brings back after a crash. That it's called after each change is only tested.
 - No shaving leaves a smaller tuning error than the suggested one, each one to its left leaves a larger one, and there's no suggestion just when no shaving lowers the error. None is offered for a bar that's in tune, or where the wood is at the minimum. Working out the tones and the suggestion always ends, and never panics.
 - Given the whole cents by which each tone is off, the cuts are ranked by the sum of squares that's given above, and the error in cents is its root, rounded up. Both are zero just when all three tones are within their limits.
@@ -55,10 +56,11 @@ The brief leaves these open, so this is what the page does.
 
 - The suggestion is the best one by the tones that the page works out. Nothing proves that those are the right tones.
 - The rules of undo are proved of every method of `Bars`, the one record that holds the page's wood, and the compiler stops a handler from calling `Bars.new`. That doesn't say that a gesture calls the right method. Nor would it stop new code from putting back an old copy of the record, or from going around the methods inside bars.stet.
+- Nothing in shelf.stet is proved but where it writes. So choosing which saves to write, and which to take in, is only tested.
 
 ## What's checked at run time
 
-- Saved wood is checked against rule 1 each time that it's read.
+- Saved wood, and each step of a saved history, is checked against rule 1 as it's read. A history that someone has changed to other allowed thicknesses passes for a real one.
 - Some indexes and sums in the views, the gestures and the sound aren't proved safe, and would panic if they were wrong.
 
 ## What's only tested
@@ -66,9 +68,12 @@ The brief leaves these open, so this is what the page does.
 - The tones that the error is measured from. They're compared with the textbook's for an even bar, and to within 3 cents with an exact solution for generated carvings and for jagged wood of any allowed thickness. Turning them into cents is tested on examples.
 - Taking every suggested cut tunes each of the eight fresh bars. It may not tune one that you've begun, since it looks just one shaving ahead.
 - The gestures, and where a stroke ends. A drag also ends if a second button is pressed (test/buttons.mjs) or the window loses the focus, though the apprentice carries on. sessions.tests shuffles clicks, drags, keys, reloads and another tab's cuts, and compares what's drawn, saved and undone with a plain model.
-- Saving, including two tabs that carve at once, a tab that has missed another's save, and a full storage. saving.tests also delays and damages the saves. Browsers have no lock on this storage, so if two tabs change the same bar within a few milliseconds, one loses that change.
-- A crash. test/crash.mjs kills Chromium ten seconds after a set is tuned, and finds it tuned on the next start.
-- The keys, the figures and drawings, the tunes, and which tones are sent to the speaker.
+- Saving, including two tabs that carve at once, a tab that has missed another's save, and a full storage. saving.tests also delays and damages the saves. test/storage.mjs fills Chromium's own storage, so that wood is saved alone.
+- That a bad history costs no wood. saves.tests cuts a history short, and spoils it, at every character, and history.tests does the like to an open page.
+- That Undo and Redo stop at another tab's work that they've only just learned of.
+- Long histories on the built page. test/long_history.mjs undoes 305 steps, or 300 after a reload, and test/storage.mjs fails if a shaving takes three times as long with all eight histories full.
+- A crash. test/crash.mjs kills Chromium ten seconds after a set is tuned, and finds it tuned on the next start, with steps to undo.
+- The keys, the figures and drawings, the tunes, and which tones are sent to the speaker. test/layouts.mjs and test/every_key.mjs send the keys of other layouts, and phone.tests measures a phone's first screen.
 - The sound itself. test/sound.mjs records the built page in Chromium, and checks that a bar can be heard at the three pitches shown, that a rough one clunks and a tuned one rings, that a shaving can be heard, that a visit's first sound is as loud as later ones, and that a chord of all eight, rough or tuned, doesn't clip. It can't tell whether they sound good. test/touch.mjs checks that a finger's first tap starts the sound.
 
 ## The code
@@ -77,11 +82,11 @@ It's in site/src, with the tests and styles beside the files that they're for.
 
 | Files | What they have |
 |-|-|
-| wood, carving, bars, advice | The three rules, and their claims |
+| wood, carving, bars, saves, advice | The four rules, and their claims |
 | vibration, tuning, timbre | From thickness to tones, error and sound |
 | notes, tunes, drawing | The eight bars, the scores, and a bar's outline |
 | workshop, scraper, mallet, controls | The state, and what changes it |
-| shelf | The wood that's saved in the browser |
+| shelf | The saves in the browser's storage |
 | app, bench, flex, tones, tools, marimba, player, guide | The views |
 | speaker | Web Audio, behind a port |
 
