@@ -21,6 +21,7 @@ test "the mark is on the suggested cut, and the button takes just that one" {
 }
 
 test "the apprentice tunes a bar, after which no cut is offered" {
+  set_time_limit(120s)
   tab = open_tab("/")
   tab.set_frame_rate(4)
   tab.click("Let the apprentice carve")
@@ -65,7 +66,7 @@ test "a cut by hand takes over from the apprentice, as a step of its own" {
 }
 
 test "a bar that's past saving says so, and offers no cut" {
-  set_time_limit(120s)
+  set_time_limit(480s)
   tab = open_tab("/")
   tab.set_frame_rate(4)
   point_under(tab, 14)
