@@ -15,6 +15,7 @@ The page works out each bar's main note and two overtones from its thickness, sh
 - **Strike** it by clicking its top, or above the scraper with V. Where you hit it changes which tones you hear.
 - **Play** the set at any time with A S D F G H J K, or 1 to 8, or leave a tune running while you carve. Click a bar to put it on the bench.
 - **Get help** from the green mark, which is the suggested cut, or let the apprentice take one after another.
+- **Watch the outlook,** which says whether those cuts would tune the bar. If they wouldn't, press Back on course, or put back one shaving at a time.
 
 The keys for carving are listed at the foot of the page.
 
@@ -24,21 +25,29 @@ The keys for carving are listed at the foot of the page.
 2. Undo and Redo bring back exactly the wood that the bar had, step by step, whether or not there was a reload in between.
 3. The suggested cut is the single shaving that most reduces the tuning error, and none is offered if none helps.
 4. Nothing that's wrong with a saved history costs a bar its wood, or takes it below the safe minimum.
+5. The outlook is true of the wood that's shown. If it says 77 cuts, exactly 77 suggested cuts tune the bar, and if it says off course, they stop where it says.
+6. Back on course stops at the latest wood in the history that's on course, or changes nothing.
+7. Going back only ever gives wood that the bar really had, and Redo leads exactly to the wood that was left.
 
 In more detail:
 
 - **A shaving** is one layer thick and five sections long. In a hollow, the curved blade also takes a layer from the walls: from a section that's 3, 4 or 5 from its center, if that's at least 8, 16 or 24 shavings thicker than the center. It spares any section that's at the minimum, and is refused if its center is.
 - **A bar is in tune** when its main note is within 10 cents of its goal, and its overtones are within 25 and 40 cents of 4 and 10 times that main note. The **tuning error** is the root of the summed squares of the whole cents by which they overstep those limits. Of two equally good cuts, the left one is suggested.
 - **A fraction of a cent isn't a help.** Cuts are ranked by whole cents.
-- **The suggestion looks one shaving ahead.** The page gives no warning that a bar is past saving, until no shaving helps.
+- **The suggestion looks one shaving ahead,** and it and the apprentice carry on even off course.
+- **A bar is on course** if it's in tune, or if taking every suggested cut would tune it. Off course needn't mean ruined, since a clever hand may still tune it.
+- **The outlook** of an untuned bar on the bench gives the cuts to go, or the tuning error at which they'd stop. It reads "Looking ahead…" for up to three seconds after a change, but a known outlook follows a suggested cut at once. Off-course bars are marked in the set, which may take longer. Carving, playing and tunes never wait for either.
 - **Undo takes back a stroke:** a click, a whole drag, the apprentice's turn, or a swap for a fresh bar, which asks nothing first. Each bar has its own history, with no limit in a lone tab that stays open. A stroke stops by itself when the bar comes into tune.
-- **Each bar is saved in the browser with its history:** its nearest 300 Undo steps and its nearest 300 Redo steps. After a reload or in a new tab, a stroke that was under way has ended, and is one step. If there's room for the wood but not its history, the wood is saved alone, with no notice, and the history is tried again with the next change. Wood is never paired with other wood's history, and no bar's saved history is dropped to make room for another bar.
-- **A tab takes in another tab's work on a bar,** with that bar's saved history in place of its own, so Undo takes back the latest stroke, whichever tab made it. That includes work that left the wood as it was, such as a cut and its Undo. Any stroke on that bar ends, and the other seven are left alone. A tab that only learns of the work as Undo or Redo is pressed shows it and does no more.
-- **Saved wood that breaks rule 1 is ignored.** If the wood is good, but any of its history is unreadable or breaks rule 1, the bar opens with that wood and no history. A tab that's open keeps its wood and history if their save is damaged or removed, and saves them again with the next change.
-- **Saves from earlier versions** open with their wood and no history. A set that was saved under one key is read, whole or not at all, for the bars that have no save of their own.
+- **Put back a shaving,** or Z, takes back just the latest shaving. That splits its stroke for good: what's left is a step to undo, and the shaving is one to redo. It's disabled on an uncarved bar, or with nothing to undo.
+- **Back on course,** or M, works while the outlook is off course. It looks back through the history, shaving by shaving, showing its progress and leaving the wood alone. The strokes that it passes become Redo steps, and one that it stops inside is split in two. Pressing it again, changing bars, or a change to that bar's wood or history from any tab calls it off. A refused cut isn't a change, and holding M is one press. What it did or didn't find is shown until the next such change.
+- **Both of those end any stroke under way,** as Undo does. While one is disabled, its key does nothing.
+- **Each bar is saved in the browser with its history:** its nearest 300 Undo steps and its nearest 300 Redo steps, each with its shavings. After a reload or in a new tab, a stroke that was under way has ended, and is one step. If there's room for the wood but not its history, the wood is saved alone, with no notice, and the history is tried again with the next change. Wood is never paired with other wood's history, and no bar's saved history is dropped to make room for another bar.
+- **A tab takes in another tab's work on a bar,** with that bar's saved history in place of its own, so Undo takes back the latest stroke, whichever tab made it. That includes work that left the wood as it was, such as a cut and its Undo. Any stroke on that bar ends, and the other seven are left alone. A tab that only learns of the work as Undo, Redo, Put back a shaving or Back on course is pressed, or while it's looking back, shows it and does no more.
+- **Saved wood that breaks rule 1 is ignored.** If the wood is good, but any of its history is unreadable, breaks rule 1 or has shavings that don't add up to their stroke, the bar opens with that wood and no history. A tab that's open keeps its wood and history if their save is damaged or removed, and saves them again with the next change.
+- **Saves from earlier versions** open with their wood and any history that they have. Their strokes come back whole, each counting as one shaving. A set that was saved under one key is read, whole or not at all, for the bars that have no save of their own.
 - **Saving has two limits.** If two tabs change one bar within milliseconds, one loses its change. Wood that couldn't be saved gives way if another tab carves that bar.
 - **A key that types a character which isn't on a US keyboard** acts as the US key in its place. Any other goes by what it types, and the top row's digits also play by their places. One press never does two things.
-- **On a phone** of 390 by 720, the first screen has the bar, its three needles, Undo and Take the suggested cut. The words of advice come below those buttons, and each chart's figure stands above its columns.
+- **On a phone** of 390 by 720, the first screen has the bar, its three needles, the outlook, Undo, Take the suggested cut and Back on course. The bar doesn't move as the outlook changes. The words of advice come below those buttons, and each chart's figure stands above its columns.
 - **The bar is an ideal thin beam,** with no shear or twisting, so don't cut real wood from these numbers. The pitches and shapes are computed, while how loud and long each tone rings is a design choice. The picture exaggerates thickness and motion.
 
 ## What's proved
