@@ -72,6 +72,8 @@ pub fn Offsets.error_cents(self) -> Int {
 // An overtone's goal follows the bar's own main note, since it's the gap between them that gives
 // the sound its color.
 pub fn exact_cents(note: Note, modes: [Mode], tone: Tone) -> F64 {
+  require modes.size == Tone.all.size
+
   goal = if tone == :main { note.hertz } else { modes[0].hertz * F64(tone.ratio) }
   1200.0 * (modes[Int(tone)].hertz / goal).log2()
 }
