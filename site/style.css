@@ -40,7 +40,13 @@ b, strong, small { font-variant-numeric: tabular-nums }
 .summary b { font-size: 1.35rem }
 .summary.tuned b { color: var(--good) }
 .summary em { color: var(--bad); font-style: normal }
+.summary-end { display: grid; gap: 0.4rem }
 .listen { display: flex; gap: 0.4rem }
+
+/* Its height is fixed, so that the bar doesn't move under the scraper as the words change. */
+#outlook { height: 3lh; font-size: 0.85rem; line-height: 1.25 }
+.on-course { color: var(--good) }
+.off-course { color: var(--bad) }
 
 .guide {
   display: grid;
@@ -83,7 +89,9 @@ b, strong, small { font-variant-numeric: tabular-nums }
   .summary small { font-size: 0.7rem }
   .summary h2 { font-size: 1.7rem }
   .summary b { font-size: 1rem }
-  .listen { grid-column: 1 / -1 }
+  .summary-end { grid-column: 1 / -1; grid-template-columns: auto 1fr; gap: 0.6rem; align-items: center }
+  .listen { order: -1 }
+  #outlook { align-content: center; font-size: 0.75rem; line-height: 1.1 }
 }
 
 @media (width < 36rem) {

@@ -2,6 +2,7 @@ import ./bars
 import ./bench { Bench }
 import ./controls
 import ./guide { Guide }
+import ./lookout
 import ./mallet
 import ./marimba { Marimba }
 import ./notes { Note }
@@ -79,9 +80,31 @@ view Summary() {
         }
       </span>
     </p>
-    <div class="listen">
-      <button class="small" on.click={mallet.strike(workshop.note)}>"Strike"</button>
-      <button class="small" on.click={mallet.play_goal()}>"Hear the goal"</button>
+    <div class="summary-end">
+      <Outlook/>
+      <div class="listen">
+        <button class="small" on.click={mallet.strike(workshop.note)}>"Strike"</button>
+        <button class="small" on.click={mallet.play_goal()}>"Hear the goal"</button>
+      </div>
     </div>
   </div>
+}
+
+// A screen reader waits for the end of a stroke, and so doesn't read out every count.
+view Outlook() {
+  <p id="outlook" role="status" aria-busy={workshop.carver is not none}>
+    if not workshop.offsets.is_in_tune() {
+      match lookout.outlook {
+        none => "Looking ahead…"
+        some(:on_course(cuts)) => {
+          <strong class="on-course">"On course:"</strong>
+          " {cuts.with_noun("cut", "cuts")} to go"
+        }
+        some(:off_course(cents)) => {
+          <strong class="off-course">"Off course:"</strong>
+          " the suggested cuts would stop {cents.with_noun("cent", "cents")} short"
+        }
+      }
+    }
+  </p>
 }

@@ -1,8 +1,4 @@
-import ./helpers { even_bar, shaved_at, tuned_by_advice }
-
-fn dug(shavings: Int) -> Profile {
-  shaved_at(Note.c4.blank(), List.filled(shavings, wood.middle))
-}
+import ./helpers { dug, even_bar, tuned_by_advice }
 
 fn outlook_of(note: Note, profile: Profile) -> Outlook? { of(note, profile).outlook(note, profile) }
 

@@ -1,40 +1,18 @@
 // Undo and Redo through reloads, other tabs and damaged saves. Full histories, and a storage that's
 // nearly full, are tried on the built page, in test/long_history.mjs and test/storage.mjs.
-import test_tabs { BrowserTab, becomes_true, css, open_tab, role, wait }
+import test_tabs { BrowserTab, becomes_true, open_tab, role, wait }
 import ./helpers { tuned_by_advice }
 import ./notes { Note }
 import ./speaker { Speaker }
 import ./visitor {
-  SilentSpeaker, as_saved, drawn_profile, point_under, saved_text, store_text, stored_bar,
+  SilentSpeaker, as_saved, drawn_profile, open_and_press, point_under, saved_text, steps,
+  store_text, stored_bar, thickness,
 }
 
 with test_tabs, Speaker = SilentSpeaker {}
 
 const undo = "ctrl+z"
 const redo = "ctrl+shift+z"
-
-fn open_and_press(keys: [Str]) -> BrowserTab {
-  tab = open_tab("/")
-  tab.set_frame_rate(4)
-  for key in keys { tab.press(key) }
-  tab
-}
-
-// The scraper stays at the middle, where C4 and D4 both begin 98 shavings thick.
-fn thickness(tab: BrowserTab) -> Int {
-  tab.texts(css("#thickness"))[0].cut(' ').0.to_int() else panic("the thickness isn't a number")
-}
-
-// Presses Undo or Redo until it's disabled, and returns the thickness after each press.
-fn steps(tab: BrowserTab, button: Str) -> List<Int> {
-  var found = List<Int>()
-  while tab.is_enabled(button) {
-    tab.click(button)
-    found.push(thickness(tab))
-  }
-
-  found
-}
 
 fn c4_text(tab: BrowserTab) -> Text { stored_bar(tab, :c4) else panic("C4 has no save") }
 

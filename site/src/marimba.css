@@ -19,7 +19,7 @@
 .frame::before { top: calc(var(--bar-height) * 0.24); rotate: 1.1deg }
 .frame::after { top: calc(var(--bar-height) * 0.71); rotate: -1.1deg }
 
-.slot { display: grid; grid-template: var(--bar-height) auto auto / 100%; gap: 3px; place-items: center }
+.slot { position: relative; display: grid; grid-template: var(--bar-height) auto auto / 100%; gap: 3px; place-items: center }
 
 .bar {
   --wood: color-mix(in oklab, #b84a1c var(--polish), #86705c);
@@ -66,7 +66,29 @@ svg { width: 100%; margin-top: 4px; fill: #8a6a50 }
 .tuned > svg { fill: #d0703a }
 .tuned .state { color: var(--good) }
 
+/* This lies over the foot of the bar, so that nothing moves when it appears. */
+.mark {
+  position: absolute;
+  z-index: 1;
+  top: calc(var(--bar-height) - 1.5rem);
+  display: flex;
+  flex-wrap: wrap;
+  place-content: center;
+  align-items: center;
+  gap: 0 2px;
+  padding: 2px 3px;
+  border-radius: 5px;
+  background: var(--bad);
+  color: #2b0e03;
+  font-size: 0.7rem;
+  font-weight: 600;
+  line-height: 1;
+  text-align: center;
+  pointer-events: none;
+}
+
 @media (width < 36rem) {
   .frame { --bar-height: 8rem; gap: 1.6%; padding-inline: 0 }
+  .mark { top: calc(var(--bar-height) - 2.1rem); padding-inline: 1px; font-size: 0.62rem }
   .state { display: grid; place-items: center; width: 2.3rem; font-size: 0.7rem; line-height: 1.2; text-align: center; white-space: normal }
 }

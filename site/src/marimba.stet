@@ -1,6 +1,7 @@
 // The whole set, seen from above.
 import icons { Icon }
 import ./drawing
+import ./lookout
 import ./mallet
 import ./notes { Note }
 import ./workshop
@@ -14,6 +15,7 @@ pub view Marimba() {
 view Bar(note: Note) {
   live offsets = workshop.offsets_of(note)
   live blows = mallet.blows[Int(note)]
+  live is_off_course = lookout.outlook_of(note) is some(:off_course(_))
   live state = if @offsets.is_in_tune() {
     "in tune"
   } else {
@@ -28,6 +30,7 @@ view Bar(note: Note) {
       class="plain bar"
       aria-label={note.label}
       aria-pressed={note == workshop.note}
+      aria-describedby={if @is_off_course { some("off-course-{note.name}") } else { none }}
       style.height="{note.length_mm * 100 / Note.c4.length_mm}%"
       style.--polish="{@polish}%"
       on.pointerdown={if event.button == 0 { mallet.strike(note) }}
@@ -48,5 +51,10 @@ view Bar(note: Note) {
     <small class="state">
       if @offsets.is_in_tune() { <Icon name={icons.check}/> } {@state}
     </small>
+    if @is_off_course {
+      <small class="mark" id="off-course-{note.name}">
+        <Icon name={icons.triangle_alert}/>"off course"
+      </small>
+    }
   </div>
 }

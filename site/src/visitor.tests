@@ -1,6 +1,6 @@
 // What the page tests share.
 import json
-import test_tabs { BrowserTab, css, open_tab }
+import test_tabs { BrowserTab, becomes_true, css, open_tab }
 import ./notes { Note }
 import ./speaker { Speaker }
 import ./timbre { Partial }
@@ -53,6 +53,39 @@ pub fn open_with(profiles: [List<Int>]) -> BrowserTab {
   tab.reload()
   tab
 }
+
+pub fn open_and_press(keys: [Str]) -> BrowserTab {
+  tab = open_tab("/")
+  tab.set_frame_rate(4)
+  for key in keys { tab.press(key) }
+  tab
+}
+
+// It's measured at the scraper, which starts at the middle. C4 and D4 both begin with 98 there.
+pub fn thickness(tab: BrowserTab) -> Int {
+  tab.texts(css("#thickness"))[0].cut(' ').0.to_int() else panic("the thickness isn't a number")
+}
+
+// Presses Undo or Redo until it's disabled, and returns the thickness after each press.
+pub fn steps(tab: BrowserTab, button: Str) -> List<Int> {
+  var found = List<Int>()
+  while tab.is_enabled(button) {
+    tab.click(button)
+    found.push(thickness(tab))
+  }
+
+  found
+}
+
+pub fn outlook_now(tab: BrowserTab) -> Text { tab.texts(css("#outlook")).join("") }
+
+// The outlook, once the page has had the three seconds that it's allowed.
+pub fn outlook(tab: BrowserTab) -> Text {
+  expect becomes_true(3s, () => outlook_now(tab) != "Looking ahead…")
+  outlook_now(tab)
+}
+
+pub fn short_by(amount: Str) -> Text { "Off course: the suggested cuts would stop {amount} short" }
 
 pub fn as_saved(profile: wood.Profile) -> List<Int> { profile.map(shavings => Int(shavings)) }
 

@@ -1,0 +1,50 @@
+// Works out each bar's course on another core, so that nothing on the page waits for it.
+import worker
+import ./course { Course, Outlook }
+import ./notes { Note }
+import ./wood { Profile }
+import ./workshop
+
+// The latest course that was found for each bar. It only answers for the wood along it.
+var courses: List<Course?> = List.filled(Note.all.size, none)
+
+// It's none until it has been worked out for the wood that the bar has now.
+pub fn outlook_of(bar: Note) -> Outlook? {
+  @courses[Int(bar)]?.outlook(bar, workshop.profile_of(bar))
+}
+
+// The bar on the bench.
+pub live outlook = outlook_of(workshop.note)
+
+// The others are only needed for their marks, and every uncarved bar is on course.
+live next_unknown = if @outlook is none {
+  some(workshop.note)
+} else {
+  Note.all.first_where(bar => outlook_of(bar) is none and workshop.profile_of(bar) != bar.blank())
+}
+
+// A change of wood doesn't restart this, or it would never catch up with the apprentice.
+task look_ahead {
+  run while @next_unknown is not none
+
+  loop {
+    // One shaving is often followed by another.
+    await sleep(200ms)
+    bar = @next_unknown else return
+    keep(bar, await work_out(bar, workshop.profile_of(bar), @courses[Int(bar)]))
+  }
+}
+
+fn work_out(bar: Note, take profile: Profile, take known: Course?) -> Course {
+  loop {
+    if await worker.run(() => course.of(bar, profile, known: known)) is some(found) { return found }
+
+    // The worker's script couldn't be loaded, and the network may come back.
+    await sleep(2s)
+  }
+}
+
+// A course that the bar has left in the meantime mustn't replace one that it has gone back to.
+fn keep(bar: Note, take found: Course) {
+  if found.outlook(bar, workshop.profile_of(bar)) is not none { @courses[Int(bar)] = found }
+}
