@@ -2,7 +2,9 @@
 // all that the page can do to its wood.
 must not panic
 
-import ./carving { Carving, can_be_undone, has_same_wood_and_history }
+import ./carving {
+  Carving, can_be_undone, has_same_wood_and_history, is_one_step_before, records_shaving,
+}
 import ./notes { Note }
 import ./saves { SavedBar, is_opened_from }
 import ./wood { Profile, Section }
@@ -74,7 +76,7 @@ pub fn Bars.shave(edit self, center: Section) -> Bool {
   claim result == (old @carver is not none and was.profile[center] > wood.safe_minimum)
   claim if result {
     @bench().profile == wood.shaved(was.profile, center)
-      and @bench().past == if was.is_mid_stroke { was.past } else { was.past + [was.profile] }
+      and records_shaving(was, center, @bench())
       and @bench().is_mid_stroke
       and @carver == old @carver
   } else {
@@ -116,11 +118,6 @@ pub fn Bars.redo(edit self) {
 
   @end_stroke()
   @carvings[Int(@note)].redo()
-}
-
-spec fn is_one_step_before(earlier: Carving, later: Carving) -> Bool {
-  later.past == earlier.past + [earlier.profile]
-    and earlier.undone == later.undone + [later.profile]
 }
 
 // Takes in a bar as another tab has left it, with its history, and ends any stroke on it. Returns

@@ -1,6 +1,6 @@
 import ./helpers { even_bar, shaved_at }
 
-fn even_set() -> Bars { Bars(Note.all.map(_ => SavedBar { profile: even_bar(90) })) }
+fn even_set() -> Bars { Bars(Note.all.map(_ => SavedBar(even_bar(90)))) }
 
 test "a stroke that's left for another bar doesn't join the next one" {
   var set = even_set()
@@ -18,10 +18,10 @@ test "a stroke that's left for another bar doesn't join the next one" {
 test "another tab's wood ends a stroke only if it's new wood for that bar" {
   var set = even_set()
   set.begin_stroke(:hand)
-  expect set.adopt(:d4, SavedBar { profile: even_bar(50) })
-  expect not set.adopt(:c4, SavedBar { profile: even_bar(90) })
+  expect set.adopt(:d4, SavedBar(even_bar(50)))
+  expect not set.adopt(:c4, SavedBar(even_bar(90)))
   expect set.shave(3)
-  expect set.adopt(:c4, SavedBar { profile: even_bar(60) })
+  expect set.adopt(:c4, SavedBar(even_bar(60)))
   expect not set.shave(3)
   set.undo()
   expect set.of(:c4).profile == even_bar(60) and set.of(:d4).profile == even_bar(50)

@@ -2,15 +2,19 @@
 // undo takes back a whole stroke.
 must not panic
 
+import ./strokes { Step, adds_up }
 import ./wood { Profile, Section }
 
 pub type Carving {
   pub readonly profile: Profile,
-  pub readonly past: List<Profile> = [],
-  pub readonly undone: List<Profile> = [],
+  pub readonly past: List<Step> = [],
+  pub readonly undone: List<Step> = [],
   pub readonly is_mid_stroke: Bool = false,
 }
-  claim if @is_mid_stroke { @past.size > 0 and @undone.is_empty() }
+  claim adds_up(@past, @profile, @undone)
+  claim if @is_mid_stroke {
+    @past.last() is some(stroke) and stroke.cuts.size > 0 and @undone.is_empty()
+  }
   claim every pub method except [undo] { can_be_undone(old self, self) }
 
 // A change leaves the wood alone, or begins a step by keeping the wood from before it, or goes on
@@ -18,8 +22,33 @@ pub type Carving {
 pub spec fn can_be_undone(before: Carving, after: Carving) -> Bool {
   is_untouched = after.profile == before.profile and not after.is_mid_stroke
   is_same_stroke = before.is_mid_stroke and after.is_mid_stroke
-  after.past == before.past + [before.profile]
-    or (after.past == before.past and (is_untouched or is_same_stroke))
+  undo_leads_to(after, before.profile, before.past)
+    or (after.past == before.past and is_untouched)
+    or (is_same_stroke
+      and before.past.last() is some(stroke)
+      and undo_leads_to(after, stroke.wood, before.past[..before.past.size - 1]))
+}
+
+// The latest step began with this wood and this history.
+pub spec fn undo_leads_to(bar: Carving, profile: Profile, past: [Step]) -> Bool {
+  bar.past.last()?.wood == profile and bar.past[..bar.past.size - 1] == past
+}
+
+// Only a stroke's first shaving adds a step, so one undo takes back all of them.
+pub spec fn records_shaving(before: Carving, center: Section, after: Carving) -> Bool {
+  if before.is_mid_stroke and before.past.last() is some(stroke) {
+    undo_leads_to(after, stroke.wood, before.past[..before.past.size - 1])
+      and after.past.last()?.cuts == stroke.cuts + [center]
+  } else {
+    undo_leads_to(after, before.profile, before.past) and after.past.last()?.cuts == [center]
+  }
+}
+
+pub spec fn is_one_step_before(earlier: Carving, later: Carving) -> Bool {
+  later.past.last() is some(step)
+    and later.past == earlier.past + [step]
+    and step.wood == earlier.profile
+    and earlier.undone == later.undone + [Step { wood: later.profile, cuts: step.cuts }]
 }
 
 pub spec fn has_same_wood_and_history(a: Carving, b: Carving) -> Bool {
@@ -28,9 +57,11 @@ pub spec fn has_same_wood_and_history(a: Carving, b: Carving) -> Bool {
 
 pub fn Carving.new(
   take profile: Profile,
-  take past: List<Profile> = [],
-  take undone: List<Profile> = [],
+  take past: List<Step> = [],
+  take undone: List<Step> = [],
 ) -> Carving {
+  proved require adds_up(past, profile, undone)
+
   Carving { profile, past, undone }
 }
 
@@ -47,15 +78,12 @@ pub fn Carving.shave(edit self, center: Section) -> Bool {
     identical(self, old self)
   }
 
-  // Only a stroke's first shaving adds a step, so one undo takes back all of them.
-  claim if result {
-    @is_mid_stroke
-      and @past == if old @is_mid_stroke { old @past } else { old @past + [old @profile] }
-  }
+  claim if result { @is_mid_stroke and records_shaving(old self, center, self) }
 
   if not wood.can_shave(@profile, center) { return false }
   if not @is_mid_stroke { @remember() }
   @is_mid_stroke = true
+  @past[@past.size - 1].cuts.push(center)
   @profile = wood.shaved(@profile, center)
   true
 }
@@ -69,7 +97,8 @@ pub fn Carving.end_stroke(edit self) {
 // Swaps the bar for another piece of wood, as a step that can be undone.
 pub fn Carving.start_over(edit self, blank: Profile) {
   claim @profile == blank and not @is_mid_stroke
-  claim @past == if blank == old @profile { old @past } else { old @past + [old @profile] }
+  claim @past
+    == if blank == old @profile { old @past } else { old @past + [Step { wood: old @profile }] }
   claim if blank == old @profile { @undone == old @undone } else { @undone.is_empty() }
 
   @end_stroke()
@@ -79,31 +108,23 @@ pub fn Carving.start_over(edit self, blank: Profile) {
 }
 
 fn Carving.remember(edit self) {
-  @past.push(@profile)
+  @past.push(Step { wood: @profile })
   @undone.clear()
 }
 
 pub fn Carving.undo(edit self) {
-  claim if old @can_undo() {
-    @past + [@profile] == old @past and @undone == old @undone + [old @profile]
-  } else {
-    identical(self, old self)
-  }
+  claim if old @can_undo() { is_one_step_before(self, old self) } else { identical(self, old self) }
 
   @end_stroke()
-  earlier = @past.pop() else return
-  @undone.push(replace(edit @profile, earlier))
+  Step { wood: earlier, cuts } = @past.pop() else return
+  @undone.push(Step { wood: replace(edit @profile, earlier), cuts })
 }
 
 pub fn Carving.redo(edit self) {
-  claim if old @can_redo() {
-    @undone + [@profile] == old @undone and @past == old @past + [old @profile]
-  } else {
-    identical(self, old self)
-  }
+  claim if old @can_redo() { is_one_step_before(old self, self) } else { identical(self, old self) }
 
-  later = @undone.pop() else return
-  @past.push(replace(edit @profile, later))
+  Step { wood: later, cuts } = @undone.pop() else return
+  @past.push(Step { wood: replace(edit @profile, later), cuts })
 }
 
 // However long a stroke is, one undo brings back the wood from before it. The earlier history comes
@@ -116,7 +137,7 @@ pub fn stroke_then_undo(before: Carving, first: Section, rest: [Section]) -> Car
   var bar = before
   _ = bar.shave(first)
   for center in rest {
-    invariant bar.is_mid_stroke and bar.past == before.past + [before.profile]
+    invariant bar.is_mid_stroke and undo_leads_to(bar, before.profile, before.past)
 
     _ = bar.shave(center)
   }

@@ -11,7 +11,9 @@ pub fn shaved_at(profile: Profile, cuts: [Section]) -> Profile {
 }
 
 // C4 after this many shavings at its middle.
-pub fn dug(shavings: Int) -> Profile { shaved_at(Note.c4.blank(), List.filled(shavings, wood.middle)) }
+pub fn dug(shavings: Int) -> Profile {
+  shaved_at(Note.c4.blank(), List.filled(shavings, wood.middle))
+}
 
 pub fn tuned_by_advice(note: Note) -> Profile {
   var profile: Profile = note.blank()

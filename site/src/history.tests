@@ -119,7 +119,10 @@ test "wood that couldn't be saved outlasts a change to the older wood's saved hi
   tab.set_storage_full(true)
   tab.press("x")
   tab.set_storage_full(false)
-  store_text(tab, :c4, with_thin_step(tab).replace("[[29,", each("[[29,", "[[50,")))
+
+  // A step can begin with any wood if it has no shavings to add up.
+  other_history = with_thin_step(tab).replace("[[29,", "[[50,").replace("[[14]]", "[null]")
+  store_text(tab, :c4, each(with_thin_step(tab), other_history))
   expect thickness(tab) == 96 and steps(tab, "Undo") == [97, 98]
 }
 

@@ -3,19 +3,41 @@ must not panic
 
 import json { Json }
 import ./carving { Carving }
-import ./wood { Profile }
+import ./strokes { Step, adds_up }
+import ./wood { Profile, Section }
 
 const most_steps = 300
 
 // As in a Carving, each list has its nearest step last.
-pub data History { past: List<Profile>, undone: List<Profile> }
+pub data History { past: List<Step>, undone: List<Step> }
 
 const no_history = History { past: [], undone: [] }
 
+pub type SavedBar { pub readonly profile: Profile, pub readonly history: History = no_history }
+  claim adds_up(@history.past, @profile, @history.undone)
+
 // The wood and its history are written as one text, so neither can be paired with another save's.
 // The wood has to come first, where `decode` looks for it.
-pub data SavedBar { profile: Profile, history: History = no_history }
-pub SavedBar is Json { is_saved = true }
+data WrittenBar {
+  profile: Profile,
+  history: WrittenHistory = WrittenHistory { past: [], undone: [] },
+}
+
+WrittenBar is Json { is_saved = true }
+
+// The shavings are in lists of their own, which earlier versions neither write nor read. A step
+// that has none is a null there, so that a stroke which has lost them doesn't pass for one.
+data WrittenHistory {
+  past: List<Profile>,
+  undone: List<Profile>,
+  past_cuts: List<Cuts?>? = none,
+  undone_cuts: List<Cuts?>? = none,
+}
+
+type Cuts = List<Section> where it.size > 0
+
+// Wood with no history.
+pub fn SavedBar.new(take profile: Profile) -> SavedBar { SavedBar { profile } }
 
 pub fn SavedBar.wood_alone(self) -> SavedBar { SavedBar { ..self, history: no_history } }
 
@@ -32,7 +54,7 @@ pub fn of(bar: Carving) -> SavedBar {
   SavedBar { profile: bar.profile, history }
 }
 
-fn nearest(steps: [Profile]) -> List<Profile> { steps[max(steps.size - most_steps, 0)..] }
+fn nearest(steps: [Step]) -> List<Step> { steps[max(steps.size - most_steps, 0)..] }
 
 pub fn SavedBar.opened(self) -> Carving {
   claim is_opened_from(result, self)
@@ -47,13 +69,46 @@ pub spec fn is_opened_from(bar: Carving, saved: SavedBar) -> Bool {
     and not bar.is_mid_stroke
 }
 
+pub fn encode(saved: SavedBar) -> Text { json.encode(saved.written()) }
+
+fn SavedBar.written(self) -> WrittenBar {
+  if @history == no_history { return WrittenBar { profile: @profile } }
+  WrittenBar {
+    profile: @profile,
+    history: WrittenHistory {
+      past: @history.past.map(step => step.wood),
+      undone: @history.undone.map(step => step.wood),
+      past_cuts: @history.past.map(step => Cuts.of(step.cuts)),
+      undone_cuts: @history.undone.map(step => Cuts.of(step.cuts)),
+    },
+  }
+}
+
 // A damaged history can spoil the JSON of the whole text, so the wood is then read by itself. It
 // ends at the first closing bracket.
 pub fn decode(text: Str) -> SavedBar? {
-  json.try_decode<SavedBar>(text) else json.try_decode<SavedBar>("{text.cut(']').0}]}")
+  written =
+    json.try_decode<WrittenBar>(text) else try json.try_decode<WrittenBar>("{text.cut(']').0}]}")
+  if written.history.read() is some(found)
+      and strokes.check_adds_up(found.past, written.profile, found.undone) {
+    return SavedBar { profile: written.profile, history: found }
+  }
+
+  SavedBar { profile: written.profile }
 }
 
-pub proof fn reads_back(saved: SavedBar) { claim decode(json.encode(saved)) == saved }
+fn WrittenHistory.read(self) -> History? {
+  if (@past_cuts is none) != (@undone_cuts is none) { return none }
+  History { past: try steps_of(@past, @past_cuts), undone: try steps_of(@undone, @undone_cuts) }
+}
+
+fn steps_of(woods: [Profile], written_cuts: List<Cuts?>?) -> List<Step>? {
+  cuts = written_cuts else return woods.map(profile => Step { wood: profile })
+  if cuts.size != woods.size { return none }
+  List.filled_by(woods.size, i => Step { wood: woods[i], cuts: cuts[i] else [] })
+}
+
+pub proof fn reads_back(saved: SavedBar) { claim decode(encode(saved)) == saved }
 
 pub type Press = undo | redo
 
@@ -89,6 +144,6 @@ spec fn agree_within(steps: Int, a: Carving, b: Carving) -> Bool {
     and end_alike(steps, a.undone, b.undone)
 }
 
-spec fn end_alike(steps: Int, a: [Profile], b: [Profile]) -> Bool {
+spec fn end_alike(steps: Int, a: [Step], b: [Step]) -> Bool {
   a[max(a.size - steps, 0)..] == b[max(b.size - steps, 0)..]
 }

@@ -35,12 +35,43 @@ type Step =
   | cut_in_other_tab(is_same_bar: Bool)
   | reload
 
-data ModelBar { wood: Profile, earlier: List<Profile> = [], later: List<Profile> = [] }
+// The wood that Undo or Redo leads to, and the shavings in between, unless it's a swap.
+data ModelStep { wood: Profile, cuts: List<Section>? }
+
+data ModelBar { wood: Profile, earlier: List<ModelStep> = [], later: List<ModelStep> = [] }
 
 // No visit here is long enough for a save to leave out a step.
 fn ModelBar.saved(self) -> Text {
   if @earlier.is_empty() and @later.is_empty() { return saved_text(as_saved(@wood)) }
-  json.fill(`{"profile": ?, "history": {"past": ?, "undone": ?}}`, @wood, @earlier, @later)
+  json.fill(
+    `{"profile": ?, "history": {"past": ?, "undone": ?, "past_cuts": ?, "undone_cuts": ?}}`,
+    @wood,
+    @earlier.map(step => step.wood),
+    @later.map(step => step.wood),
+    @earlier.map(step => step.cuts),
+    @later.map(step => step.cuts),
+  )
+}
+
+// Returns whether the wood changed.
+fn ModelBar.cut(edit self, section: Section, is_new_step: Bool = true) -> Bool {
+  next = wood.shaved(@wood, section)
+  if next == @wood { return false }
+  if is_new_step { @earlier.push(ModelStep { wood: @wood, cuts: [] }) }
+  if edit @earlier[@earlier.size - 1].cuts is some(cuts) { cuts.push(section) }
+  @later.clear()
+  @wood = next
+  true
+}
+
+fn ModelBar.undo(edit self) {
+  step = @earlier.pop() else return
+  @later.push(ModelStep { wood: replace(edit @wood, step.wood), cuts: step.cuts })
+}
+
+fn ModelBar.redo(edit self) {
+  step = @later.pop() else return
+  @earlier.push(ModelStep { wood: replace(edit @wood, step.wood), cuts: step.cuts })
 }
 
 data Model {
@@ -52,19 +83,8 @@ data Model {
   has_drag_cut: Bool = false,
 }
 
-// Returns whether the wood changed.
-fn Model.change_to(edit self, next: Profile, is_new_step: Bool = true) -> Bool {
-  edit bar = @bars[@bench]
-  if next == bar.wood { return false }
-  if is_new_step { bar.earlier.push(bar.wood) }
-  bar.later.clear()
-  bar.wood = next
-  true
-}
-
 fn Model.cut(edit self, section: Section) {
-  next = wood.shaved(@bars[@bench].wood, section)
-  if @change_to(next, is_new_step: not @has_drag_cut) { @has_drag_cut = true }
+  if @bars[@bench].cut(section, is_new_step: not @has_drag_cut) { @has_drag_cut = true }
   @last_cut = section
 }
 
@@ -102,22 +122,22 @@ fn Model.follow(edit self, tab: BrowserTab, step: Step) {
     :take_suggestion => {
       tab.press("c")
       cut = advice.suggested_cut(note, @bars[@bench].wood) else return
-      expect @change_to(wood.shaved(@bars[@bench].wood, cut))
+      expect @bars[@bench].cut(cut)
       @last_cut = none
     }
     :undo => {
       tab.press("ctrl+z")
-      edit bar = @bars[@bench]
-      if bar.earlier.pop() is some(earlier) { bar.later.push(replace(edit bar.wood, earlier)) }
+      @bars[@bench].undo()
       @last_cut = none
     }
     :redo => {
       tab.press("ctrl+shift+z")
-      edit bar = @bars[@bench]
-      if bar.later.pop() is some(later) { bar.earlier.push(replace(edit bar.wood, later)) }
+      @bars[@bench].redo()
       @last_cut = none
     }
-    :fresh_bar => if @change_to(note.blank()) {
+    :fresh_bar => if @bars[@bench].wood != note.blank() {
+      swap = ModelStep { wood: @bars[@bench].wood, cuts: none }
+      @bars[@bench] = ModelBar { wood: note.blank(), earlier: @bars[@bench].earlier + [swap] }
       tab.press_in("Fresh bar", "enter")
       @last_cut = none
     }
@@ -128,9 +148,7 @@ fn Model.follow(edit self, tab: BrowserTab, step: Step) {
     }
     :cut_in_other_tab(is_same_bar) => {
       which = if is_same_bar { @bench } else { 1 - @bench }
-      theirs = wood.shaved(@bars[which].wood, 2)
-      if theirs == @bars[which].wood { return }
-      @bars[which] = ModelBar { wood: theirs, earlier: @bars[which].earlier + [@bars[which].wood] }
+      if not @bars[which].cut(2) { return }
       if is_same_bar { @last_cut = none }
       store_text(tab, Note.all[which], @bars[which].saved())
     }

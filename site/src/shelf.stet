@@ -26,8 +26,7 @@ var last_seen = Note.all.map(bar => seen_in(stored_text(bar)))
 pub var has_failed = false
 
 pub fn saved_bar(bar: Note) -> SavedBar {
-  @last_seen[Int(bar)].saved
-    else SavedBar { profile: @earlier_set.bars.get(bar.label) else bar.blank() }
+  @last_seen[Int(bar)].saved else SavedBar(@earlier_set.bars.get(bar.label) else bar.blank())
 }
 
 // What has been saved for a bar since this tab last looked. A save that has gone or can't be read
@@ -60,7 +59,7 @@ pub fn save(latest_of: fn(Note) -> SavedBar) {
 // Returns false if the browser refuses it.
 fn store(bar: Note, saved: SavedBar) -> Bool {
   if saved == saved_bar(bar) { return true }
-  text = json.encode(saved)
+  text = saves.encode(saved)
   if not Storage.set(:unsent, key_of(bar), text) { return false }
   @last_seen[Int(bar)] = Seen { text, saved }
   true

@@ -75,3 +75,37 @@ fn thickness_left(profile: Profile, center: Section, section: Section) -> Thickn
   is_cut = can_shave(profile, section) and is_under_blade(profile, center, section)
   if is_cut { profile[section] - 1 } else { profile[section] }
 }
+
+// What's left after these shavings, one after another, or none if any of them would be refused.
+pub spec fn left_after(profile: Profile, cuts: [Section]) -> Profile? {
+  last = cuts.last() else return profile
+  earlier = try left_after(profile, cuts[..cuts.size - 1])
+  if can_shave(earlier, last) { shaved(earlier, last) } else { none }
+}
+
+pub fn replayed(profile: Profile, cuts: [Section]) -> Profile? {
+  claim result == left_after(profile, cuts)
+
+  var left: Profile = profile
+  for i, cut in cuts {
+    invariant left_after(profile, cuts[..i]) == left
+
+    proof in_two_parts(profile, cuts, i + 1)
+    if not can_shave(left, cut) { return none }
+    left = shaved(left, cut)
+  }
+
+  left
+}
+
+pub proof fn in_two_parts(profile: Profile, cuts: [Section], at: Int) {
+  require 0 <= at <= cuts.size
+  claim left_after(profile, cuts)
+    == if left_after(profile, cuts[..at]) is some(partway) {
+      left_after(partway, cuts[at..])
+    } else {
+      none
+    }
+
+  if at < cuts.size { in_two_parts(profile, cuts[..cuts.size - 1], at) }
+}

@@ -1,0 +1,40 @@
+// The steps that Undo and Redo take, and the shavings that each is made of.
+must not panic
+
+import ./wood { Profile, Section }
+
+// `wood` is where Undo or Redo leads, and `cuts` are the stroke's shavings in the order that they
+// were taken. A swap for a fresh bar has none, and nor has a stroke that an earlier version saved.
+pub data Step { wood: Profile, cuts: List<Section> = [] }
+
+// Each list has its nearest step last.
+pub spec fn adds_up(past: [Step], profile: Profile, undone: [Step]) -> Bool {
+  (every i, step in past {
+    leads_to(step.wood, step.cuts, nearer_wood(past, i, profile))
+  })
+    and every i, step in undone {
+      leads_to(nearer_wood(undone, i, profile), step.cuts, step.wood)
+    }
+}
+
+pub fn check_adds_up(past: [Step], profile: Profile, undone: [Step]) -> Bool {
+  claim result == adds_up(past, profile, undone)
+
+  for i, step in past {
+    if not leads_to(step.wood, step.cuts, nearer_wood(past, i, profile)) { return false }
+  }
+
+  for i, step in undone {
+    if not leads_to(nearer_wood(undone, i, profile), step.cuts, step.wood) { return false }
+  }
+
+  true
+}
+
+fn leads_to(earlier: Profile, cuts: [Section], later: Profile) -> Bool {
+  cuts.is_empty() or wood.replayed(earlier, cuts) == later
+}
+
+fn nearer_wood(steps: [Step], i: Size, profile: Profile) -> Profile {
+  if i + 1 < steps.size { steps[i + 1].wood } else { profile }
+}
