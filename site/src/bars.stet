@@ -3,7 +3,8 @@
 must not panic
 
 import ./carving {
-  Carving, can_be_undone, has_same_wood_and_history, is_one_step_before, records_shaving,
+  Carving, can_be_undone, has_gone_back, redo_leads_back, has_same_wood_and_history,
+  is_one_step_before, records_shaving,
 }
 import ./notes { Note }
 import ./saves { SavedBar, is_opened_from }
@@ -27,7 +28,7 @@ pub type Bars {
   // Work on one bar leaves the other seven and their histories alone.
   claim every pub method except [adopt] { differ_only_in(old @note, old self, self) }
   // Wood changes only in steps that can be undone.
-  claim every pub method except [undo, adopt] {
+  claim every pub method except [undo, put_back_shaving, adopt] {
     every bar: Note { can_be_undone((old self).of(bar), @of(bar)) }
   }
   claim every pub method except [put_on_bench] { @note == old @note }
@@ -118,6 +119,19 @@ pub fn Bars.redo(edit self) {
 
   @end_stroke()
   @carvings[Int(@note)].redo()
+}
+
+pub fn Bars.put_back_shaving(edit self) {
+  spec was = old @bench()
+  claim @carver is none and redo_leads_back(was, @bench())
+  claim if was.past.is_empty() {
+    has_same_wood_and_history(@bench(), was)
+  } else {
+    has_gone_back(was, 1, @bench())
+  }
+
+  @end_stroke()
+  @carvings[Int(@note)].put_back(1)
 }
 
 // Takes in a bar as another tab has left it, with its history, and ends any stroke on it. Returns

@@ -15,7 +15,7 @@ pub type Carving {
   claim if @is_mid_stroke {
     @past.last() is some(stroke) and stroke.cuts.size > 0 and @undone.is_empty()
   }
-  claim every pub method except [undo] { can_be_undone(old self, self) }
+  claim every pub method except [undo, put_back] { can_be_undone(old self, self) }
 
 // A change leaves the wood alone, or begins a step by keeping the wood from before it, or goes on
 // with a stroke that has already kept it. None of those loses any of the history.
@@ -51,6 +51,33 @@ pub spec fn is_one_step_before(earlier: Carving, later: Carving) -> Bool {
     and earlier.undone == later.undone + [Step { wood: later.profile, cuts: step.cuts }]
 }
 
+// The wood that the history has this many shavings back, or none if it doesn't go back so far.
+pub spec fn Carving.wood_back(self, count: Int) -> Profile? {
+  strokes.wood_back(@past, @profile, count)
+}
+
+// The wood from before a change is now one shaving back, with all of the earlier wood behind it.
+spec fn is_one_shaving_on(before: Carving, after: Carving) -> Bool {
+  every count: Int {
+    if count >= 0 { after.wood_back(count + 1) == before.wood_back(count) }
+  }
+}
+
+// It has the wood from this many shavings back, with all of the earlier wood behind it.
+pub spec fn has_gone_back(before: Carving, count: Int, after: Carving) -> Bool {
+  after.profile == before.wood_back(count) and every further: Int {
+    if further >= 0 {
+      after.wood_back(further) == before.wood_back(count + further)
+    }
+  }
+}
+
+// The steps to redo are those that there were, behind any that lead to the wood that was left.
+pub spec fn redo_leads_back(before: Carving, after: Carving) -> Bool {
+  before.undone.is_prefix_of(after.undone)
+    and (after.undone.get(before.undone.size)?.wood else after.profile) == before.profile
+}
+
 pub spec fn has_same_wood_and_history(a: Carving, b: Carving) -> Bool {
   a.profile == b.profile and a.past == b.past and a.undone == b.undone
 }
@@ -79,6 +106,7 @@ pub fn Carving.shave(edit self, center: Section) -> Bool {
   }
 
   claim if result { @is_mid_stroke and records_shaving(old self, center, self) }
+  claim if result { is_one_shaving_on(old self, self) }
 
   if not wood.can_shave(@profile, center) { return false }
   if not @is_mid_stroke { @remember() }
@@ -100,6 +128,7 @@ pub fn Carving.start_over(edit self, blank: Profile) {
   claim @past
     == if blank == old @profile { old @past } else { old @past + [Step { wood: old @profile }] }
   claim if blank == old @profile { @undone == old @undone } else { @undone.is_empty() }
+  claim blank == old @profile or is_one_shaving_on(old self, self)
 
   @end_stroke()
   if @profile == blank { return }
@@ -125,6 +154,32 @@ pub fn Carving.redo(edit self) {
 
   Step { wood: later, cuts } = @undone.pop() else return
   @past.push(Step { wood: replace(edit @profile, later), cuts })
+}
+
+// Goes back this many shavings, or as far as the history goes. The strokes that it passes become
+// steps to redo, and one that it stops inside is split in two.
+pub fn Carving.put_back(edit self, count: Size) {
+  claim not @is_mid_stroke and redo_leads_back(old self, self)
+  claim if (old self).wood_back(count) is not none { has_gone_back(old self, count, self) }
+
+  @end_stroke()
+  var left = count
+  while left > 0 and @past.last()?.shavings() is some(shavings) {
+    if left < shavings { @split_off(left) }
+    @undo()
+    left -= min(left, shavings)
+  }
+}
+
+// Makes the latest stroke's last shavings a step of their own.
+fn Carving.split_off(edit self, count: Size) {
+  proved require @past.last() is some(latest) and 0 < count < latest.cuts.size
+
+  Step { wood: start, cuts } = @past.remove(@past.size - 1)
+  kept = cuts.size - count
+  partway = wood.replayed(start, cuts[..kept]) else panic("a stroke's shavings add up")
+  @past.push(Step { wood: start, cuts: copy cuts[..kept] })
+  @past.push(Step { wood: partway, cuts: copy cuts[kept..] })
 }
 
 // However long a stroke is, one undo brings back the wood from before it. The earlier history comes

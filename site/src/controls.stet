@@ -14,6 +14,7 @@ pub type Job =
   | strike
   | undo
   | redo
+  | put_back
   | previous_bar
   | next_bar
 
@@ -27,6 +28,7 @@ pub const commands: List<Command<Job>> = [
   Command { id: :next_bar, label: "Next bar", keys: "n" },
   Command { id: :undo, label: "Undo a stroke", keys: "mod+z" },
   Command { id: :redo, label: "Redo a stroke", keys: "mod+shift+z" },
+  Command { id: :put_back, label: "Put back a shaving", keys: "z" },
 ]
 
 var listener = shortcuts.Listener()
@@ -58,6 +60,7 @@ fn run(job: Job) {
     :strike => mallet.strike(workshop.note, along: drawing.along_at(drawing.x_of(scraper.place)))
     :undo => workshop.undo()
     :redo => workshop.redo()
+    :put_back => workshop.put_back_shaving()
     :previous_bar => change_bar(-1)
     :next_bar => change_bar(1)
   }

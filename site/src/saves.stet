@@ -110,10 +110,11 @@ fn steps_of(woods: [Profile], written_cuts: List<Cuts?>?) -> List<Step>? {
 
 pub proof fn reads_back(saved: SavedBar) { claim decode(encode(saved)) == saved }
 
-pub type Press = undo | redo
+pub type Press = undo | redo | put_back
 
-// Any 300 presses of Undo and Redo do the same to a bar that's been saved and opened as to the bar
-// itself. The page never calls this. It shows that the functions that it does call add up to that.
+// Any 300 presses of Undo, Redo and Put back a shaving do the same to a bar that's been saved and
+// opened as to the bar itself. The page never calls this. It shows that the functions that it does
+// call add up to that.
 pub fn press_with_and_without_reload(bar: Carving, presses: [Press]) -> (Carving, Carving) {
   require presses.size <= 300
   claim agree_within(300 - presses.size, result.0, result.1)
@@ -130,6 +131,10 @@ pub fn press_with_and_without_reload(bar: Carving, presses: [Press]) -> (Carving
       :redo => {
         reloaded.redo()
         kept.redo()
+      }
+      :put_back => {
+        reloaded.put_back(1)
+        kept.put_back(1)
       }
     }
   }

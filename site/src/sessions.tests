@@ -5,7 +5,7 @@ import json
 import random
 import test_tabs { BrowserTab }
 import ./advice
-import ./helpers { even_bar }
+import ./helpers { even_bar, shaved_at }
 import ./notes { Note }
 import ./speaker { Speaker }
 import ./visitor {
@@ -30,6 +30,7 @@ type Step =
   | take_suggestion
   | undo
   | redo
+  | put_back
   | fresh_bar
   | other_bar
   | cut_in_other_tab(is_same_bar: Bool)
@@ -74,6 +75,16 @@ fn ModelBar.redo(edit self) {
   @earlier.push(ModelStep { wood: replace(edit @wood, step.wood), cuts: step.cuts })
 }
 
+fn ModelBar.put_back(edit self) {
+  edit step = @earlier[@earlier.size - 1]
+  if edit step.cuts is some(cuts) and cuts.size > 1 {
+    last = cuts.remove(cuts.size - 1)
+    @later.push(ModelStep { wood: replace(edit @wood, shaved_at(step.wood, cuts)), cuts: [last] })
+  } else {
+    @undo()
+  }
+}
+
 data Model {
   bars: List<ModelBar>,
   bench: Int = 0,
@@ -108,6 +119,10 @@ fn Model.release(edit self, tab: BrowserTab) {
   @last_cut = none
 }
 
+fn Model.can_put_back(self) -> Bool {
+  @bars[@bench].wood != Note.all[@bench].blank() and not @bars[@bench].earlier.is_empty()
+}
+
 // Takes the step on the page and in the model. Most steps may come in the middle of a drag.
 fn Model.follow(edit self, tab: BrowserTab, step: Step) {
   note = Note.all[@bench]
@@ -133,6 +148,12 @@ fn Model.follow(edit self, tab: BrowserTab, step: Step) {
     :redo => {
       tab.press("ctrl+shift+z")
       @bars[@bench].redo()
+      @last_cut = none
+    }
+    :put_back => {
+      tab.press("z")
+      if not @can_put_back() { return }
+      @bars[@bench].put_back()
       @last_cut = none
     }
     :fresh_bar => if @bars[@bench].wood != note.blank() {
@@ -165,6 +186,7 @@ const interruptions: List<Step> = [
   :take_suggestion,
   :undo,
   :redo,
+  :put_back,
   :fresh_bar,
   :other_bar,
   :cut_in_other_tab(true),
@@ -177,7 +199,7 @@ const interruptions: List<Step> = [
 test "the page's wood, history and saves agree with a plain model" {
   set_time_limit(120s)
   var dice = random.new(each(1..=6))
-  var deck = interruptions + [:undo, :undo, :redo]
+  var deck = interruptions + [:undo, :undo, :redo, :put_back]
   for spot in Spot.all {
     deck += [:click(spot), :drag_to(spot), :drag_to(spot), :drag_to(spot)]
   }
@@ -211,5 +233,6 @@ fn take_and_compare(edit model: Model, tab: BrowserTab, step: Step) {
   expect drawn_profile(tab) == bar.wood
   expect tab.is_disabled("Undo") == bar.earlier.is_empty()
   expect tab.is_disabled("Redo") == bar.later.is_empty()
+  expect tab.is_enabled("Put back a shaving") == model.can_put_back()
   for i, kept in model.bars { expect stored_bar(tab, Note.all[i]) == kept.saved() }
 }

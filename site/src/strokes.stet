@@ -7,6 +7,9 @@ import ./wood { Profile, Section }
 // were taken. A swap for a fresh bar has none, and nor has a stroke that an earlier version saved.
 pub data Step { wood: Profile, cuts: List<Section> = [] }
 
+// A step that has no cuts can't be split, and counts as one shaving.
+pub fn Step.shavings(self) -> Size { max(@cuts.size, 1) }
+
 // Each list has its nearest step last.
 pub spec fn adds_up(past: [Step], profile: Profile, undone: [Step]) -> Bool {
   (every i, step in past {
@@ -37,4 +40,14 @@ fn leads_to(earlier: Profile, cuts: [Section], later: Profile) -> Bool {
 
 fn nearer_wood(steps: [Step], i: Size, profile: Profile) -> Profile {
   if i + 1 < steps.size { steps[i + 1].wood } else { profile }
+}
+
+pub spec fn wood_back(past: [Step], profile: Profile, count: Int) -> Profile? {
+  if count <= 0 { return profile }
+  step = try past.last()
+  if count < step.cuts.size {
+    return wood.left_after(step.wood, step.cuts[..step.cuts.size - count])
+  }
+
+  wood_back(past[..past.size - 1], step.wood, count - max(step.cuts.size, 1))
 }

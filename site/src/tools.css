@@ -1,5 +1,5 @@
 .tools { display: grid; gap: 0.4rem; padding-block: 0.6rem }
-.history { display: flex; flex-wrap: wrap; justify-content: space-between }
+.history, .retreat { display: flex; flex-wrap: wrap; justify-content: space-between }
 
 .advice { display: grid; gap: 0.4rem; padding: 0.75rem; border-radius: 10px; background: #ffffff0a }
 h3 { font-size: 1.1rem }
@@ -21,5 +21,5 @@ p { min-height: 2lh; color: var(--muted-foreground); font-size: 0.82rem }
   .advice { display: contents }
   .advice button { padding-inline: 0.25rem; font-size: 0.85rem; line-height: 1.1; white-space: normal }
   .advice > div { order: 1; padding: 0.4rem 0.75rem; border-radius: inherit; background: inherit }
-  .advice > div, .history { grid-column: 1 / -1 }
+  .advice > div, .history, .retreat { grid-column: 1 / -1 }
 }

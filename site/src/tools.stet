@@ -35,6 +35,15 @@ pub view Tools() {
         "Fresh bar"
       </button>
     </div>
+    <div class="retreat">
+      <button
+        class="small"
+        disabled={not workshop.can_put_back}
+        on.click={workshop.put_back_shaving()}
+      >
+        "Put back a shaving"
+      </button>
+    </div>
   </div>
 }
 

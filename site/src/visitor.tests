@@ -77,6 +77,18 @@ pub fn steps(tab: BrowserTab, button: Str) -> List<Int> {
   found
 }
 
+// Holds the scraper at the middle until it's at the minimum, and doesn't let go.
+pub fn hold_to_minimum(tab: BrowserTab) {
+  point_under(tab, 14)
+  tab.pointer_down()
+  expect becomes_true(10s, () => thickness(tab) == 30)
+}
+
+// What the last version saved after one stroke from the first wood to the second.
+pub fn whole_stroke_text(start: wood.Profile, end: wood.Profile) -> Text {
+  json.fill(`{"profile": ?, "history": {"past": [?], "undone": []}}`, end, start)
+}
+
 pub fn outlook_now(tab: BrowserTab) -> Text { tab.texts(css("#outlook")).join("") }
 
 // The outlook, once the page has had the three seconds that it's allowed.

@@ -22,6 +22,7 @@ pub live suggested_cut = advice.suggested_cut(@note, @profile)
 pub live is_uncarved = @profile == @note.blank()
 pub live can_undo = @set.bench().can_undo()
 pub live can_redo = @set.bench().can_redo()
+pub live can_put_back = @can_undo and not @is_uncarved
 
 // Whose stroke is under way.
 pub live carver = @set.carver
@@ -40,13 +41,18 @@ pub fn end_stroke() { @set.end_stroke() }
 // Returns false if nothing was cut.
 pub fn shave(center: Section) -> Bool { change_wood((edit it, _) => it.shave(center)) }
 
-// Neither steps over another tab's work that this one has yet to show.
+// None of these steps over another tab's work that this one has yet to show.
 pub fn undo() {
   change_wood((edit it, was_behind) => if not was_behind { it.undo() })
 }
 
 pub fn redo() {
   change_wood((edit it, was_behind) => if not was_behind { it.redo() })
+}
+
+pub fn put_back_shaving() {
+  is_allowed = @can_put_back
+  change_wood((edit it, was_behind) => if is_allowed and not was_behind { it.put_back_shaving() })
 }
 
 pub fn start_over() { change_wood((edit it, _) => it.start_over(it.note.blank())) }
