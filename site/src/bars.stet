@@ -6,12 +6,17 @@ import ./carving {
   Carving, can_be_undone, has_gone_back, redo_leads_back, has_same_wood_and_history,
   is_one_step_before, records_shaving,
 }
+import ./course { Course, is_on_course }
 import ./notes { Note }
 import ./saves { SavedBar, is_opened_from }
 import ./wood { Profile, Section }
 
 // There's only one stroke at a time, so each is a step of its own to undo.
 pub type Carver = hand | apprentice
+
+// How far Back on course has got. While it's looking, the next wood to try is this many shavings
+// back.
+pub type Search = looking(shavings: Size) | went_back(shavings: Size) | found_nothing
 
 type Carvings = List<Carving> where it.size == Note.all.size
 
@@ -20,6 +25,7 @@ pub type Bars {
   // The bar on the bench.
   pub readonly note: Note = :c4,
   pub readonly carver: Carver? = none,
+  pub readonly search: Search? = none,
 }
   // No stroke is left open on a bar that nobody is carving, where it would join the next one.
   claim every bar: Note {
@@ -28,10 +34,45 @@ pub type Bars {
   // Work on one bar leaves the other seven and their histories alone.
   claim every pub method except [adopt] { differ_only_in(old @note, old self, self) }
   // Wood changes only in steps that can be undone.
-  claim every pub method except [undo, put_back_shaving, adopt] {
+  claim every pub method except [undo, put_back_shaving, begin_search, go_on_searching, adopt] {
     every bar: Note { can_be_undone((old self).of(bar), @of(bar)) }
   }
   claim every pub method except [put_on_bench] { @note == old @note }
+  // A search has passed only wood that's off course, and gives up only at the history's beginning.
+  claim if @search is some(:looking(count)) {
+    is_off_course_for(count, @note, @bench()) and @bench().wood_back(count) is not none
+  }
+  claim if @search is some(:found_nothing) {
+    every count: Int {
+      if @bench().wood_back(count) is some(profile) { not is_on_course(@note, profile) }
+    }
+  }
+  // Changing bars, or the wood or history on the bench, calls a search off.
+  claim every pub method {
+    if @search is some(:looking(_)) {
+      @note == old @note and has_same_wood_and_history(@bench(), old @bench())
+    }
+  }
+
+// The wood is off course now, and however few of this many shavings are put back, short of all.
+spec fn is_off_course_for(count: Int, note: Note, bar: Carving) -> Bool {
+  every fewer in 0..count {
+    bar.wood_back(fewer) is some(profile) and not is_on_course(note, profile)
+  }
+}
+
+// A search either leaves the wood and history alone, or stops at the latest wood that's on course.
+spec fn is_sound_search(before: Carving, after: Bars) -> Bool {
+  if after.search is some(:went_back(count)) {
+    has_gone_back(before, count, after.bench())
+      and redo_leads_back(before, after.bench())
+      and is_on_course(after.note, after.bench().profile)
+      and is_off_course_for(count, after.note, before)
+      and after.carver is none
+  } else {
+    has_same_wood_and_history(after.bench(), before)
+  }
+}
 
 spec fn differ_only_in(changed: Note, a: Bars, b: Bars) -> Bool {
   every bar: Note { bar == changed or identical(a.of(bar), b.of(bar)) }
@@ -53,6 +94,7 @@ pub fn Bars.put_on_bench(edit self, bar: Note) {
 
   if bar == @note { return }
   @end_stroke()
+  @search = none
   @note = bar
 }
 
@@ -84,7 +126,8 @@ pub fn Bars.shave(edit self, center: Section) -> Bool {
     identical(self, old self)
   }
 
-  if @carver is none { return false }
+  if @carver is none or not wood.can_shave(@bench().profile, center) { return false }
+  @search = none
   @carvings[Int(@note)].shave(center)
 }
 
@@ -92,6 +135,7 @@ pub fn Bars.start_over(edit self, blank: Profile) {
   claim @carver is none and @bench().profile == blank
 
   @end_stroke()
+  @search = none
   @carvings[Int(@note)].start_over(blank)
 }
 
@@ -105,6 +149,7 @@ pub fn Bars.undo(edit self) {
   }
 
   @end_stroke()
+  if @bench().can_undo() { @search = none }
   @carvings[Int(@note)].undo()
 }
 
@@ -118,6 +163,7 @@ pub fn Bars.redo(edit self) {
   }
 
   @end_stroke()
+  if @bench().can_redo() { @search = none }
   @carvings[Int(@note)].redo()
 }
 
@@ -131,7 +177,68 @@ pub fn Bars.put_back_shaving(edit self) {
   }
 
   @end_stroke()
+  if @bench().can_undo() { @search = none }
   @carvings[Int(@note)].put_back(1)
+}
+
+// Begins to look back for wood that's on course, if `known` shows that the bench's wood isn't.
+pub fn Bars.begin_search(edit self, known: Course) {
+  claim if known.outlook(@note, old @bench().profile) is some(:off_course(_)) {
+    @carver is none
+      and @search is some(:looking(_) | :found_nothing)
+      and has_same_wood_and_history(@bench(), old @bench())
+  } else {
+    identical(self, old self)
+  }
+
+  if known.outlook(@note, @bench().profile) is not some(:off_course(_)) { return }
+  @end_stroke()
+  @look_past(0)
+}
+
+// The wood whose course the search needs next.
+pub fn Bars.wood_to_try(self) -> Profile? {
+  claim result == if @search is some(:looking(count)) { @bench().wood_back(count) } else { none }
+
+  some(:looking(count)) = @search else return none
+  var earlier = copy @bench()
+  earlier.put_back(count)
+  earlier.profile
+}
+
+// Goes back to the wood to try if it's on course, or else looks past it. A course that isn't that
+// wood's changes nothing, since it may come after the search has been called off.
+pub fn Bars.go_on_searching(edit self, found: Course) {
+  claim if old @wood_to_try() is some(profile) and found.outlook(@note, profile) is not none {
+    @search != old @search and @search is not none and is_sound_search(old @bench(), self)
+  } else {
+    identical(self, old self)
+  }
+
+  some(:looking(count)) = @search else return
+  profile = @wood_to_try() else return
+  match found.outlook(@note, profile) {
+    none => {}
+    some(:off_course(_)) => @look_past(count)
+    some(:on_course(_)) => {
+      @end_stroke()
+      @search = :went_back(count)
+      @carvings[Int(@note)].put_back(count)
+    }
+  }
+}
+
+fn Bars.look_past(edit self, count: Size) {
+  proved require is_off_course_for(count + 1, @note, @bench())
+
+  @search = if count < @bench().shavings() { :looking(count + 1) } else { :found_nothing }
+}
+
+pub fn Bars.call_off_search(edit self) {
+  claim @search is none and @carver is none and has_same_wood_and_history(@bench(), old @bench())
+
+  @end_stroke()
+  @search = none
 }
 
 // Takes in a bar as another tab has left it, with its history, and ends any stroke on it. Returns
@@ -150,7 +257,7 @@ pub fn Bars.adopt(edit self, bar: Note, theirs: SavedBar) -> Bool {
 
   mine = saves.of(@of(bar))
   if theirs == mine or theirs == mine.wood_alone() { return false }
-  if bar == @note { @end_stroke() }
+  if bar == @note { @call_off_search() }
   @carvings[Int(bar)] = theirs.opened()
   true
 }

@@ -1,4 +1,4 @@
-import ./helpers { even_bar, shaved_at }
+import ./helpers { dug, even_bar, shaved_at }
 
 fn even_set() -> Bars { Bars(Note.all.map(_ => SavedBar(even_bar(90)))) }
 
@@ -32,4 +32,19 @@ test "a long history isn't cut short by another tab's save of the same steps" {
   for i in 0..305 { set.start_over(even_bar(50 + i % 7)) }
   expect not set.adopt(:c4, saves.of(set.bench()))
   expect set.bench().past.size == 305
+}
+
+test "a course that comes after the search has moved on, or been called off, changes nothing" {
+  var set = Bars(Note.all.map(_ => SavedBar(dug(60))))
+  set.begin_stroke(:hand)
+  for _ in 0..3 { expect set.shave(14) }
+  set.begin_search(course.of(:c4, dug(63)))
+  expect set.search == Search.looking(1) and set.wood_to_try() == dug(62)
+  set.go_on_searching(course.of(:c4, dug(61)))
+  set.go_on_searching(course.of(:d4, dug(62)))
+  expect set.search == Search.looking(1)
+  set.go_on_searching(course.of(:c4, dug(62)))
+  set.call_off_search()
+  set.go_on_searching(course.of(:c4, dug(61)))
+  expect set.search is none and set.bench().profile == dug(63)
 }

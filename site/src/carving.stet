@@ -95,6 +95,9 @@ pub fn Carving.new(
 pub fn Carving.can_undo(self) -> Bool { not @past.is_empty() }
 pub fn Carving.can_redo(self) -> Bool { not @undone.is_empty() }
 
+// How many shavings the history goes back.
+pub fn Carving.shavings(self) -> Int { @past.sum(step => step.shavings()) }
+
 // Takes a shaving, and begins a stroke if none is under way. Returns false, and changes nothing, if
 // the wood there is already at the safe minimum.
 pub fn Carving.shave(edit self, center: Section) -> Bool {

@@ -1,6 +1,7 @@
 // The keys that carve. They lie below the row that plays the bars.
 import widgets/shortcuts { Command }
 import ./drawing
+import ./lookout
 import ./mallet
 import ./notes { Note }
 import ./scraper
@@ -15,6 +16,7 @@ pub type Job =
   | undo
   | redo
   | put_back
+  | back_on_course
   | previous_bar
   | next_bar
 
@@ -29,13 +31,18 @@ pub const commands: List<Command<Job>> = [
   Command { id: :undo, label: "Undo a stroke", keys: "mod+z" },
   Command { id: :redo, label: "Redo a stroke", keys: "mod+shift+z" },
   Command { id: :put_back, label: "Put back a shaving", keys: "z" },
+  Command { id: :back_on_course, label: "Back on course", keys: "m" },
 ]
 
 var listener = shortcuts.Listener()
 
 pub fn press_key(event: KeyEvent) {
   press = KeyEvent { ..event, key: us_key(event) }
-  if @listener.press(press, commands) is some(job) { run(job) } else { mallet.play_key(press) }
+  if @listener.press(press, commands) is some(job) {
+    run(job, event.repeat)
+  } else {
+    mallet.play_key(press)
+  }
 }
 
 // A key that types what a US keyboard can't stands for the US letter or digit in its place. Keys
@@ -51,7 +58,7 @@ fn us_key(event: KeyEvent) -> Text {
   event.key
 }
 
-fn run(job: Job) {
+fn run(job: Job, is_repeat: Bool) {
   match job {
     :move_left => scraper.move_to(scraper.place - 1)
     :move_right => scraper.move_to(scraper.place + 1)
@@ -61,6 +68,9 @@ fn run(job: Job) {
     :undo => workshop.undo()
     :redo => workshop.redo()
     :put_back => workshop.put_back_shaving()
+
+    // A key that's held would start and stop it over and over.
+    :back_on_course => if not is_repeat { lookout.toggle_search() }
     :previous_bar => change_bar(-1)
     :next_bar => change_bar(1)
   }

@@ -15,6 +15,7 @@ pub fn outlook_of(bar: Note) -> Outlook? {
 
 // The bar on the bench.
 pub live outlook = outlook_of(workshop.note)
+pub live is_off_course = @outlook is some(:off_course(_))
 
 // The others are only needed for their marks, and every uncarved bar is on course.
 live next_unknown = if @outlook is none {
@@ -32,6 +33,28 @@ task look_ahead {
     await sleep(200ms)
     bar = @next_unknown else return
     keep(bar, await work_out(bar, workshop.profile_of(bar), @courses[Int(bar)]))
+  }
+}
+
+pub fn toggle_search() {
+  if workshop.is_searching {
+    workshop.call_off_search()
+  } else if @courses[Int(workshop.note)] is some(known) {
+    workshop.begin_search(known)
+  }
+}
+
+task look_back {
+  run while workshop.is_searching
+
+  // The cuts from one wood often join the course of the wood that came after it.
+  var latest = @courses[Int(workshop.note)]
+  while workshop.wood_to_try() is some(profile) {
+    bar = workshop.note
+    found = await work_out(bar, profile, latest)
+    workshop.go_on_searching(found)
+    keep(bar, found)
+    latest = found
   }
 }
 

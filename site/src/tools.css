@@ -21,5 +21,5 @@ p { min-height: 2lh; color: var(--muted-foreground); font-size: 0.82rem }
   .advice { display: contents }
   .advice button { padding-inline: 0.25rem; font-size: 0.85rem; line-height: 1.1; white-space: normal }
   .advice > div { order: 1; padding: 0.4rem 0.75rem; border-radius: inherit; background: inherit }
-  .advice > div, .history, .retreat { grid-column: 1 / -1 }
+  .advice > div, .history, .retreat, #search { grid-column: 1 / -1 }
 }

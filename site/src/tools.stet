@@ -1,5 +1,6 @@
 // The advice and the buttons beside the bench.
 import icons { Icon }
+import ./lookout
 import ./player
 import ./scraper
 import ./workshop
@@ -35,16 +36,38 @@ pub view Tools() {
         "Fresh bar"
       </button>
     </div>
-    <div class="retreat">
-      <button
-        class="small"
-        disabled={not workshop.can_put_back}
-        on.click={workshop.put_back_shaving()}
-      >
-        "Put back a shaving"
-      </button>
-    </div>
+    <Retreat/>
   </div>
+}
+
+view Retreat() {
+  <div class="retreat">
+    <button
+      class="small"
+      disabled={not workshop.can_put_back}
+      on.click={workshop.put_back_shaving()}
+    >
+      "Put back a shaving"
+    </button>
+    <button
+      class="small"
+      aria-pressed={workshop.is_searching}
+      disabled={not lookout.is_off_course}
+      on.click={lookout.toggle_search()}
+    >
+      "Back on course"
+    </button>
+  </div>
+  <p id="search" role="status" aria-busy={workshop.is_searching}>
+    match workshop.search {
+      none => {}
+      some(
+        :looking(count)
+      ) => "Looking back: shaving {count.with_commas()} of {workshop.shavings_taken.with_commas()}… Press again to stop."
+      some(:went_back(count)) => "Put back {count.with_noun("shaving", "shavings")}."
+      some(:found_nothing) => "Nothing in this bar's history is on course. Try Fresh bar."
+    }
+  </p>
 }
 
 view Advice() {

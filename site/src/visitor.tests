@@ -84,6 +84,18 @@ pub fn hold_to_minimum(tab: BrowserTab) {
   expect becomes_true(10s, () => thickness(tab) == 30)
 }
 
+// One stroke of 60 shavings, between two sections left of the middle and two right of it.
+pub fn drag_to_and_fro(tab: BrowserTab) {
+  point_under(tab, 12)
+  tab.pointer_down()
+  for i in 0..29 {
+    point_under(tab, if i % 2 == 0 { 16 } else { 12 })
+  }
+
+  point_under(tab, 14)
+  tab.pointer_up()
+}
+
 // What the last version saved after one stroke from the first wood to the second.
 pub fn whole_stroke_text(start: wood.Profile, end: wood.Profile) -> Text {
   json.fill(`{"profile": ?, "history": {"past": [?], "undone": []}}`, end, start)

@@ -2,6 +2,7 @@
 import storage
 import ./advice
 import ./bars { Bars, Carver }
+import ./course { Course }
 import ./notes { Note }
 import ./saves
 import ./shelf
@@ -26,6 +27,11 @@ pub live can_put_back = @can_undo and not @is_uncarved
 
 // Whose stroke is under way.
 pub live carver = @set.carver
+
+// Back on course, and how many shavings it has to look through.
+pub live search = @set.search
+pub live is_searching = @search is some(:looking(_))
+pub live shavings_taken = @set.bench().shavings()
 
 live all_offsets = Note.all.map(bar => tuning.offsets(bar, profile_of(bar)))
 pub live tuned_count = @all_offsets.count(found => found.is_in_tune())
@@ -54,6 +60,16 @@ pub fn put_back_shaving() {
   is_allowed = @can_put_back
   change_wood((edit it, was_behind) => if is_allowed and not was_behind { it.put_back_shaving() })
 }
+
+pub fn begin_search(known: Course) {
+  change_wood((edit it, was_behind) => if not was_behind { it.begin_search(known) })
+}
+
+// Taking in another tab's work on this bar calls the search off, so this can't step over it either.
+pub fn go_on_searching(found: Course) { change_wood((edit it, _) => it.go_on_searching(found)) }
+
+pub fn wood_to_try() -> Profile? { @set.wood_to_try() }
+pub fn call_off_search() { @set.call_off_search() }
 
 pub fn start_over() { change_wood((edit it, _) => it.start_over(it.note.blank())) }
 
