@@ -50,7 +50,7 @@ b, strong, small { font-variant-numeric: tabular-nums }
 
 .guide {
   display: grid;
-  grid-template-columns: repeat(auto-fit, minmax(min(17rem, 100%), 1fr));
+  grid-template-columns: repeat(auto-fit, minmax(min(16rem, 100%), 1fr));
   gap: 2rem 3rem;
   margin-top: 1.5rem;
   padding: 1.5rem 1rem 0;
@@ -91,15 +91,23 @@ b, strong, small { font-variant-numeric: tabular-nums }
   .summary b { font-size: 1rem }
   .summary-end { grid-column: 1 / -1; grid-template-columns: auto 1fr; gap: 0.6rem; align-items: center }
   .listen { order: -1 }
-  #outlook { align-content: center; font-size: 0.75rem; line-height: 1.1 }
+  #outlook { height: 1lh; align-content: center }
 }
 
 @media (width < 36rem) {
   .masthead p { font-size: 0.72rem; line-height: 1.2 }
+  main { padding-top: 0.25rem }
+  .masthead { padding-bottom: 0.25rem }
+  .summary { row-gap: 0.1rem; padding-top: 0.3rem }
+  #outlook { height: 3lh; font-size: 0.75rem; line-height: 1.1 }
   .stage > * { grid-column: 1 / -1 }
 
   /* At the foot of the screen it would hide Undo. */
   .unsaved { inset: 0.5rem 0.5rem auto; margin: 0 }
+}
+
+@media (width < 22rem) {
+  #outlook { height: 4lh }
 }
 
 @media (prefers-reduced-motion: reduce) {

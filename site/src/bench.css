@@ -1,5 +1,8 @@
 svg { display: block; width: 100%; user-select: none; touch-action: none; cursor: pointer }
 
+/* It stays put if the advice beside it needs another line. */
+svg { align-self: start }
+
 .wood { stroke: #f3b57e; stroke-width: 1.2; stroke-linejoin: round }
 .grain { fill: none; stroke: #4a1a08; stroke-opacity: 0.2; stroke-width: 1 }
 .grain:nth-child(3n) { stroke-opacity: 0.12; stroke-width: 4 }

@@ -38,6 +38,19 @@ pub view Guide() {
       </p>
     </div>
     <div>
+      <h2>"Staying on course"</h2>
+      <p>
+        "A bar is on course if it's in tune, or if taking every suggested cut would tune it. The "
+        "outlook counts those cuts, or says how far short they'd stop. Off course needn't mean "
+        "ruined, since a clever hand may still tune it."
+      </p>
+      <p>
+        "Undo takes back a whole stroke, and Put back a shaving just the latest shaving. Back on "
+        "course goes back to the latest wood that was on course. Redo leads forward again from "
+        "any of them."
+      </p>
+    </div>
+    <div>
       <h2>"Keys"</h2>
       <p>"A S D F G H J K, or 1 to 8, play the bars."</p>
       <shortcuts.Sheet commands={controls.commands}/>

@@ -2,8 +2,8 @@ import test_tabs { BrowserTab, becomes_true, css, wait }
 import ./helpers { dug, tuned_by_advice }
 import ./speaker { Speaker }
 import ./visitor {
-  SilentSpeaker, as_saved, drawn_profile, open_and_press, open_with, outlook, outlook_now,
-  point_under, short_by, store_bar, thickness,
+  SilentSpeaker, as_saved, open_and_press, open_with, outlook, outlook_now, point_under, short_by,
+  store_bar, thickness,
 }
 
 with test_tabs, Speaker = SilentSpeaker {}
@@ -99,4 +99,14 @@ test "a pause in a stroke shows the outlook" {
   point_under(tab, 14)
   tab.pointer_down()
   expect outlook(tab) == short_by("255 cents")
+}
+
+test "at any width, the bar and the set stay put as the outlook changes" {
+  set_time_limit(120s)
+  tab = open_with([as_saved(dug(68))])
+  tab.resize(each(320, 600, 1000, 1280), 800)
+  fixed = css("#bench, .tools button, .bar")
+  places = tab.bounding_boxes(fixed)
+  expect outlook_now(tab) == "Looking ahead…" and outlook(tab) == short_by("255 cents")
+  expect tab.bounding_boxes(fixed) == places
 }

@@ -78,8 +78,8 @@ svg { width: 100%; margin-top: 4px; fill: #8a6a50 }
   gap: 0 2px;
   padding: 2px 3px;
   border-radius: 5px;
-  background: var(--bad);
-  color: #2b0e03;
+  background: #ffe9cf;
+  color: #8a1f06;
   font-size: 0.7rem;
   font-weight: 600;
   line-height: 1;

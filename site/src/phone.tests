@@ -3,7 +3,9 @@ import test_tabs { BrowserTab, becomes_true, css, open_blank_tab }
 import ./helpers { even_bar, shaved_at, tuned_by_advice }
 import ./notes { Note }
 import ./speaker { Speaker }
-import ./visitor { SilentSpeaker, as_saved, store_bar }
+import ./visitor {
+  SilentSpeaker, as_saved, drag_to_and_fro, outlook, outlook_now, short_by, store_bar,
+}
 
 with test_tabs, Speaker = SilentSpeaker {}
 
@@ -18,9 +20,9 @@ fn open_phone(has_touch: Bool = true) -> BrowserTab {
 }
 
 fn expect_bench_in_sight(tab: BrowserTab) {
-  boxes = tab.bounding_boxes(css("#bench, .needle"))
-    + [tab.bounding_box("Undo"), tab.bounding_box("Take the suggested cut")]
-  expect boxes.size == 6 and not tab.overflows_horizontally(css("html"))
+  boxes = tab.bounding_boxes(css("#bench, .needle, #outlook, #search"))
+    + ["Undo", "Take the suggested cut", "Back on course"].map(button => tab.bounding_box(button))
+  expect boxes.size == 9 and not tab.overflows_horizontally(css("html"))
   expect tab.bounding_box(css("main")).y == 0.0
   for box in boxes {
     expect box.x >= 0.0 and box.x + box.width <= 390.0
@@ -35,6 +37,23 @@ test "the bar, its needles, Undo and the suggested cut are in sight, rough or tu
   tab.click("Let the apprentice carve")
   expect becomes_true(20s, () => tab.is_visible("1 of 8 in tune"))
   expect_bench_in_sight(tab)
+}
+
+test "so are the outlook and Back on course, and nothing moves as the outlook changes" {
+  set_time_limit(180s)
+  tab = open_phone(has_touch: each(false, true))
+  fixed = css("#bench, .track, .tools button")
+  places = tab.bounding_boxes(fixed)
+  expect outlook(tab) == "On course: 77 cuts to go" and tab.bounding_boxes(fixed) == places
+  drag_to_and_fro(tab)
+  expect outlook_now(tab) == "Looking ahead…" and tab.bounding_boxes(fixed) == places
+  expect outlook(tab) == short_by("8 cents") and tab.bounding_boxes(fixed) == places
+  expect_bench_in_sight(tab)
+  tab.click("Back on course")
+  expect_bench_in_sight(tab)
+  expect becomes_true(5s, () => tab.is_visible("Put back 4 shavings."))
+  expect_bench_in_sight(tab)
+  expect tab.bounding_boxes(fixed) == places
 }
 
 // The last two give the longest figures.
@@ -68,7 +87,7 @@ test "the notice of a failed save covers none of them" {
   tab.press("x")
   notice = tab.bounding_box(css(".unsaved"))
   expect notice.y >= 0.0 and notice.y + notice.height <= 720.0
-  expect not tab.bounding_boxes(css("#bench, .track, .tools button"))
+  expect not tab.bounding_boxes(css("#bench, #outlook, .track, .tools button"))
     .any(box => box.overlaps(notice))
 }
 

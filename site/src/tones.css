@@ -45,6 +45,7 @@ small { color: var(--muted-foreground); font-size: 0.78rem }
 }
 
 @media (width < 36rem) {
+  .legend { padding-block: 0.1rem }
   .legend, .legend small, .line, .line small { line-height: 1.2 }
 
   /* The figure has a strip of its own above the columns. Its size is in the chart's units, which

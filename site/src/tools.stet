@@ -7,7 +7,8 @@ import ./workshop
 
 table Stage | title: Str                | words: Str {
   carving   | "Suggested cut"           | "The green mark shows the one shaving that helps most."
-  stuck     | "No single shaving helps" | "Undo some strokes and try another way, or take a fresh bar."
+  astray    | "Suggested cut"           | "Off course needn't mean ruined: a clever hand may still tune it."
+  stuck     | "No single shaving helps" | "Go back on course, put back some shavings, or take a fresh bar."
   tuned     | "This bar is in tune"     | "All three tones are in line, so there's nothing to cut."
   finished  | "You've made a marimba!"  | "All eight bars are in tune. Play something."
 }
@@ -18,6 +19,8 @@ live stage = if workshop.first_untuned is none {
   Stage.tuned
 } else if workshop.suggested_cut is none {
   Stage.stuck
+} else if lookout.is_off_course {
+  Stage.astray
 } else {
   Stage.carving
 }
@@ -76,7 +79,11 @@ view Advice() {
       <h3>{@stage.title}</h3>
       <p>{@stage.words}</p>
     </div>
-    <button class="primary" disabled={@stage != :carving} on.click={scraper.take_suggested_cut()}>
+    <button
+      class="primary"
+      disabled={workshop.suggested_cut is none}
+      on.click={scraper.take_suggested_cut()}
+    >
       "Take the suggested cut"
     </button>
     if @stage == :tuned and workshop.first_untuned is some(next) {
@@ -86,7 +93,7 @@ view Advice() {
         if player.tune is none { "Give a concert" } else { "End the concert" }
       </button>
     } else {
-      <button disabled={@stage != :carving} on.click={scraper.toggle_apprentice()}>
+      <button disabled={workshop.suggested_cut is none} on.click={scraper.toggle_apprentice()}>
         if workshop.carver == :apprentice {
           "Stop the apprentice"
         } else {

@@ -1,10 +1,10 @@
 import test_tabs { becomes_true, css, open_tab, wait }
 import ./advice
-import ./helpers { shaved_at, tuned_by_advice }
+import ./helpers { dug, shaved_at, tuned_by_advice }
 import ./notes { Note }
 import ./speaker { Speaker }
 import ./visitor {
-  SilentSpeaker, as_saved, click_under, drawn_profile, heard, open_with, point_under,
+  SilentSpeaker, as_saved, click_under, drawn_profile, heard, open_with, outlook, point_under,
 }
 
 with test_tabs, Speaker = SilentSpeaker {}
@@ -98,4 +98,15 @@ test "a finished set plays a true scale, and is finished only until a bar is spo
   tab.press("x")
   expect tab.texts(css("#progress")) == ["7 of 8 in tune"]
   expect not tab.is_visible("You've made a marimba!")
+}
+
+test "the advice says that off course needn't mean ruined, and the notes give the new keys" {
+  tab = open_with([as_saved(dug(62))])
+  expect tab.has_text(css(".advice p"), "The green mark")
+  expect outlook(tab).starts_with("Off course")
+  for place in [".advice", ".guide"] {
+    expect tab.has_text(css(place), "a clever hand may still tune it")
+  }
+
+  expect tab.texts(css(".shortcuts"))[0].ends_with("Put back a shaving Z Back on course M")
 }
