@@ -1,14 +1,15 @@
-// The eight bars, which of them is on the bench, and whose stroke is under way. These methods are
-// all that the page can do to its wood.
+// The eight bars, which of them is on the bench, and the stroke or search that's under way. These
+// methods are all that the page can do to its wood.
 must not panic
 
 import ./carving {
-  Carving, can_be_undone, has_gone_back, redo_leads_back, has_same_wood_and_history,
-  is_one_step_before, records_shaving,
+  Carving, can_be_undone, has_same_wood_and_history, is_behind, is_one_step_before, records_shaving,
+  redo_leads_back,
 }
 import ./course { Course, is_on_course }
 import ./notes { Note }
 import ./saves { SavedBar, is_opened_from }
+import ./strokes { Shavings }
 import ./wood { Profile, Section }
 
 // There's only one stroke at a time, so each is a step of its own to undo.
@@ -16,7 +17,7 @@ pub type Carver = hand | apprentice
 
 // How far Back on course has got. While it's looking, the next wood to try is this many shavings
 // back.
-pub type Search = looking(shavings: Size) | went_back(shavings: Size) | found_nothing
+pub type Search = looking(Shavings) | went_back(Shavings) | found_nothing
 
 type Carvings = List<Carving> where it.size == Note.all.size
 
@@ -34,18 +35,18 @@ pub type Bars {
   // Work on one bar leaves the other seven and their histories alone.
   claim every pub method except [adopt] { differ_only_in(old @note, old self, self) }
   // Wood changes only in steps that can be undone.
-  claim every pub method except [undo, put_back_shaving, begin_search, go_on_searching, adopt] {
+  claim every pub method except [undo, put_back_shaving, go_on_searching, adopt] {
     every bar: Note { can_be_undone((old self).of(bar), @of(bar)) }
   }
   claim every pub method except [put_on_bench] { @note == old @note }
   // A search has passed only wood that's off course, and gives up only at the history's beginning.
   claim if @search is some(:looking(count)) {
-    is_off_course_for(count, @note, @bench()) and @bench().wood_back(count) is not none
+    0 < count <= @bench().total_shavings()
+      and is_off_course_for(count, @note, @bench())
+      and @bench().wood_back(count) is not none
   }
   claim if @search is some(:found_nothing) {
-    every count: Int {
-      if @bench().wood_back(count) is some(profile) { not is_on_course(@note, profile) }
-    }
+    is_off_course_for(@bench().total_shavings() + 1, @note, @bench())
   }
   // Changing bars, or the wood or history on the bench, calls a search off.
   claim every pub method {
@@ -54,7 +55,7 @@ pub type Bars {
     }
   }
 
-// The wood is off course now, and however few of this many shavings are put back, short of all.
+// Putting back fewer than this many shavings, or none, leaves the bar off course.
 spec fn is_off_course_for(count: Int, note: Note, bar: Carving) -> Bool {
   every fewer in 0..count {
     bar.wood_back(fewer) is some(profile) and not is_on_course(note, profile)
@@ -64,7 +65,7 @@ spec fn is_off_course_for(count: Int, note: Note, bar: Carving) -> Bool {
 // A search either leaves the wood and history alone, or stops at the latest wood that's on course.
 spec fn is_sound_search(before: Carving, after: Bars) -> Bool {
   if after.search is some(:went_back(count)) {
-    has_gone_back(before, count, after.bench())
+    is_behind(after.bench(), count, before)
       and redo_leads_back(before, after.bench())
       and is_on_course(after.note, after.bench().profile)
       and is_off_course_for(count, after.note, before)
@@ -173,7 +174,7 @@ pub fn Bars.put_back_shaving(edit self) {
   claim if was.past.is_empty() {
     has_same_wood_and_history(@bench(), was)
   } else {
-    has_gone_back(was, 1, @bench())
+    is_behind(@bench(), 1, was)
   }
 
   @end_stroke()
@@ -228,8 +229,8 @@ pub fn Bars.go_on_searching(edit self, found: Course) {
   }
 }
 
-fn Bars.look_past(edit self, count: Size) {
-  proved require is_off_course_for(count + 1, @note, @bench())
+fn Bars.look_past(edit self, count: Shavings) {
+  proved require count >= 0 and is_off_course_for(count + 1, @note, @bench())
 
   @search = if count < @bench().shavings() { :looking(count + 1) } else { :found_nothing }
 }

@@ -2,7 +2,7 @@
 // undo takes back a whole stroke.
 must not panic
 
-import ./strokes { Step, adds_up }
+import ./strokes { Shavings, Step, adds_up }
 import ./wood { Profile, Section }
 
 pub type Carving {
@@ -56,20 +56,15 @@ pub spec fn Carving.wood_back(self, count: Int) -> Profile? {
   strokes.wood_back(@past, @profile, count)
 }
 
-// The wood from before a change is now one shaving back, with all of the earlier wood behind it.
-spec fn is_one_shaving_on(before: Carving, after: Carving) -> Bool {
-  every count: Int {
-    if count >= 0 { after.wood_back(count + 1) == before.wood_back(count) }
-  }
-}
+pub spec fn Carving.total_shavings(self) -> Int { strokes.total_shavings(@past) }
 
-// It has the wood from this many shavings back, with all of the earlier wood behind it.
-pub spec fn has_gone_back(before: Carving, count: Int, after: Carving) -> Bool {
-  after.profile == before.wood_back(count) and every further: Int {
-    if further >= 0 {
-      after.wood_back(further) == before.wood_back(count + further)
+// `earlier` has the wood that `later` has this many shavings back, and all of the wood behind that.
+pub spec fn is_behind(earlier: Carving, count: Int, later: Carving) -> Bool {
+  earlier.total_shavings() == later.total_shavings() - count
+    and earlier.profile == later.wood_back(count)
+    and every further in 0..=earlier.total_shavings() {
+      earlier.wood_back(further) == later.wood_back(count + further)
     }
-  }
 }
 
 // The steps to redo are those that there were, behind any that lead to the wood that was left.
@@ -96,7 +91,16 @@ pub fn Carving.can_undo(self) -> Bool { not @past.is_empty() }
 pub fn Carving.can_redo(self) -> Bool { not @undone.is_empty() }
 
 // How many shavings the history goes back.
-pub fn Carving.shavings(self) -> Int { @past.sum(step => step.shavings()) }
+pub fn Carving.shavings(self) -> Shavings {
+  claim result == @total_shavings()
+  claim every count in 0..=result { @wood_back(count) is not none }
+
+  prove every count in 0..=@total_shavings() { @wood_back(count) is not none } by {
+    strokes.goes_back_by_its_shavings(@past, @profile, count)
+  }
+
+  @past.sum(step => Shavings(step.shavings()))
+}
 
 // Takes a shaving, and begins a stroke if none is under way. Returns false, and changes nothing, if
 // the wood there is already at the safe minimum.
@@ -109,7 +113,7 @@ pub fn Carving.shave(edit self, center: Section) -> Bool {
   }
 
   claim if result { @is_mid_stroke and records_shaving(old self, center, self) }
-  claim if result { is_one_shaving_on(old self, self) }
+  claim if result { is_behind(old self, 1, self) }
 
   if not wood.can_shave(@profile, center) { return false }
   if not @is_mid_stroke { @remember() }
@@ -131,7 +135,7 @@ pub fn Carving.start_over(edit self, blank: Profile) {
   claim @past
     == if blank == old @profile { old @past } else { old @past + [Step { wood: old @profile }] }
   claim if blank == old @profile { @undone == old @undone } else { @undone.is_empty() }
-  claim blank == old @profile or is_one_shaving_on(old self, self)
+  claim blank == old @profile or is_behind(old self, 1, self)
 
   @end_stroke()
   if @profile == blank { return }
@@ -140,12 +144,15 @@ pub fn Carving.start_over(edit self, blank: Profile) {
 }
 
 fn Carving.remember(edit self) {
+  proved require not @is_mid_stroke
+
   @past.push(Step { wood: @profile })
   @undone.clear()
 }
 
 pub fn Carving.undo(edit self) {
   claim if old @can_undo() { is_one_step_before(self, old self) } else { identical(self, old self) }
+  claim if old @past.last() is some(step) { is_behind(self, step.shavings(), old self) }
 
   @end_stroke()
   Step { wood: earlier, cuts } = @past.pop() else return
@@ -161,28 +168,40 @@ pub fn Carving.redo(edit self) {
 
 // Goes back this many shavings, or as far as the history goes. The strokes that it passes become
 // steps to redo, and one that it stops inside is split in two.
-pub fn Carving.put_back(edit self, count: Size) {
+pub fn Carving.put_back(edit self, count: Shavings) {
+  require count >= 0
   claim not @is_mid_stroke and redo_leads_back(old self, self)
-  claim if (old self).wood_back(count) is not none { has_gone_back(old self, count, self) }
+  claim if count <= (old self).total_shavings() { is_behind(self, count, old self) }
 
   @end_stroke()
   var left = count
   while left > 0 and @past.last()?.shavings() is some(shavings) {
-    if left < shavings { @split_off(left) }
+    invariant not @is_mid_stroke and redo_leads_back(old self, self)
+    invariant 0 <= left <= count and is_behind(self, count - left, old self)
+
+    passed = min(left, shavings)
+    if passed < shavings { @split_off(Int(passed)) }
     @undo()
-    left -= min(left, shavings)
+    left -= passed
   }
 }
 
 // Makes the latest stroke's last shavings a step of their own.
-fn Carving.split_off(edit self, count: Size) {
+fn Carving.split_off(edit self, count: Int) {
+  proved require not @is_mid_stroke
   proved require @past.last() is some(latest) and 0 < count < latest.cuts.size
+  claim is_behind(self, 0, old self) and @undone == old @undone
+  claim not @is_mid_stroke and @past.last()?.shavings() == count
 
   Step { wood: start, cuts } = @past.remove(@past.size - 1)
   kept = cuts.size - count
+  proof wood.in_two_parts(start, cuts, kept)
   partway = wood.replayed(start, cuts[..kept]) else panic("a stroke's shavings add up")
   @past.push(Step { wood: start, cuts: copy cuts[..kept] })
   @past.push(Step { wood: partway, cuts: copy cuts[kept..] })
+  prove every further in 0..count { @wood_back(further) == (old self).wood_back(further) } by {
+    wood.in_two_parts(@past[@past.size - 2].wood, cuts[..cuts.size - further], kept)
+  }
 }
 
 // However long a stroke is, one undo brings back the wood from before it. The earlier history comes
@@ -202,5 +221,23 @@ pub fn stroke_then_undo(before: Carving, first: Section, rest: [Section]) -> Car
 
   bar.end_stroke()
   bar.undo()
+  bar
+}
+
+// However far a bar goes back, redoing the steps that this adds gives the wood that it left, with
+// the same steps still to redo. The page never calls this either.
+pub fn put_back_then_redo(before: Carving, count: Shavings) -> Carving {
+  require count >= 0
+  claim result.profile == before.profile and result.undone == before.undone
+  claim terminates
+
+  var bar = before
+  bar.put_back(count)
+  while bar.undone.size > before.undone.size {
+    invariant redo_leads_back(before, bar)
+
+    bar.redo()
+  }
+
   bar
 }

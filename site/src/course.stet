@@ -8,6 +8,7 @@ import ./wood { Profile }
 
 // How many cuts are suggested, one after another, until none is.
 pub spec fn cuts_to_go(note: Note, profile: Profile) -> Int {
+  claim result >= 0
   decreases tuning.offsets(note, profile).error()
 
   cut = advice.suggested_cut(note, profile) else return 0
@@ -68,6 +69,11 @@ pub fn Course.outlook(self, note: Note, profile: Profile) -> Outlook? {
   claim (result is not none) == (note == @note and @woods.has(profile))
   claim if result is some(:on_course(cuts)) {
     is_on_course(note, profile) and cuts == cuts_to_go(note, profile)
+  }
+
+  // Nobody is told to go on cutting a bar that's in tune, or that a sour one needs no more cuts.
+  claim if result is some(found) {
+    (found == :on_course(0)) == tuning.offsets(note, profile).is_in_tune()
   }
 
   claim if result is some(:off_course(cents)) {

@@ -7,6 +7,9 @@ import ./wood { Profile, Section }
 // were taken. A swap for a fresh bar has none, and nor has a stroke that an earlier version saved.
 pub data Step { wood: Profile, cuts: List<Section> = [] }
 
+// A count of shavings. No history is too long for this to hold its total.
+pub type Shavings = i128
+
 // A step that has no cuts can't be split, and counts as one shaving.
 pub fn Step.shavings(self) -> Size { max(@cuts.size, 1) }
 
@@ -50,4 +53,18 @@ pub spec fn wood_back(past: [Step], profile: Profile, count: Int) -> Profile? {
   }
 
   wood_back(past[..past.size - 1], step.wood, count - max(step.cuts.size, 1))
+}
+
+pub spec fn total_shavings(past: [Step]) -> Int { past.sum(step => Shavings(step.shavings())) }
+
+pub proof fn goes_back_by_its_shavings(past: [Step], profile: Profile, count: Int) {
+  require adds_up(past, profile, [])
+  claim (wood_back(past, profile, count) is not none) == (count <= total_shavings(past))
+
+  step = past.last() else return
+  if 0 < count < step.cuts.size {
+    wood.in_two_parts(step.wood, step.cuts, step.cuts.size - count)
+  }
+
+  goes_back_by_its_shavings(past[..past.size - 1], step.wood, count - step.shavings())
 }

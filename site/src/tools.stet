@@ -64,10 +64,10 @@ view Retreat() {
   <p id="search" role="status" aria-busy={workshop.is_searching}>
     match workshop.search {
       none => {}
-      some(
-        :looking(count)
-      ) => "Looking back: shaving {count.with_commas()} of {workshop.shavings_taken.with_commas()}… Press again to stop."
-      some(:went_back(count)) => "Put back {count.with_noun("shaving", "shavings")}."
+      some(:looking(count)) => {
+        "Looking back: shaving {count} of {workshop.shavings_taken}… Press again to stop."
+      }
+      some(:went_back(count)) => "Put back {Int(count).with_noun("shaving", "shavings")}."
       some(:found_nothing) => "Nothing in this bar's history is on course. Try Fresh bar."
     }
   </p>
