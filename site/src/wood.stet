@@ -90,7 +90,6 @@ pub fn replayed(profile: Profile, cuts: [Section]) -> Profile? {
   for i, cut in cuts {
     invariant left_after(profile, cuts[..i]) == left
 
-    proof in_two_parts(profile, cuts, i + 1)
     if not can_shave(left, cut) { return none }
     left = shaved(left, cut)
   }
