@@ -45,6 +45,22 @@ function fillHistories() {
   }
 }
 
+// The same with long strokes, each of which is followed by a swap for the wood that it began with.
+function fillHistoriesWithShavings() {
+  const key = Object.keys(localStorage).find(it => it.endsWith("marimba/C4"))
+  const [thick, thin] = [100, 30].map(shavings => Array(29).fill(shavings))
+  const cuts = Array(70).fill([2, 7, 12, 17, 22, 27]).flat()
+  const pairs = (first, second) => Array(150).fill([first, second]).flat()
+  const history = {
+    past: pairs(thick, thin), past_cuts: pairs(cuts, null),
+    undone: pairs(thick, thin), undone_cuts: pairs(null, cuts),
+  }
+  const text = JSON.stringify({ profile: thick, history })
+  for (const bar of document.querySelectorAll(".bar b")) {
+    localStorage.setItem(key.replace("C4", bar.textContent), text)
+  }
+}
+
 // In milliseconds. It's the quickest of many, since the machine is busy with other scripts.
 async function shavingTime() {
   let least = Infinity
@@ -62,9 +78,11 @@ async function shavingTime() {
 await withTab(process.env.SITE, async tab => {
   await tab.load()
   const fresh = await tab.run(shavingTime)
-  await tab.run(fillHistories)
-  await tab.load()
-  const full = await tab.run(shavingTime)
-  assert(full < 3 * fresh, `a shaving took ${full} ms with full histories, and ${fresh} ms without`)
-  assert.equal(await tab.run(click, "Undo", 51), 51, "the full histories weren't read")
+  for (const fill of [fillHistories, fillHistoriesWithShavings]) {
+    await tab.run(fill)
+    await tab.load()
+    const full = await tab.run(shavingTime)
+    assert(full < 3 * fresh, `a shaving took ${full} ms after ${fill.name}, and ${fresh} ms before`)
+    assert.equal(await tab.run(click, "Undo", 51), 51, "the full histories weren't read")
+  }
 })

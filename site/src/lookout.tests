@@ -89,6 +89,9 @@ test "an answer that comes too late doesn't displace the one that's shown" {
   tab = open_with([as_saved(dug(61))])
   wait(3s)
   tab.press("x")
+
+  // With another bar still to look at, going back doesn't stop the work that's under way.
+  store_bar(tab, :d4, as_saved(dug(61)))
   wait(205ms)
   tab.press("ctrl+z")
   always(() => outlook_now(tab) == "On course: 49 cuts to go", () => wait(1s))
