@@ -6,7 +6,7 @@ The page works out each bar's main note and two overtones from its thickness, sh
 
     stet run --watch    # serves it at http://127.0.0.1:8080
     stet test           # runs the tests, some of them in Chromium
-    stet test --scripts # also tries the built page's sound, keys, mouse buttons, storage and a crash
+    stet test --scripts # also tries the built page's sound, keys, mouse buttons, storage, workers and a crash
     stet prove          # proves the claims
 
 ## How to use it
@@ -54,8 +54,11 @@ In more detail:
 
 - Every thickness is a whole number from 30 to 100. A shaving takes one layer from just the sections that are given above, and leaves the rest as they were.
 - After a stroke of any length, or a swap for a fresh bar, undo brings back exactly the earlier wood and the earlier history. Redo exactly reverses undo.
-- Apart from undo itself and taking in another tab's work, the page changes wood only in such steps. Work on one bar leaves the other seven and their histories alone, and no shaving is taken once a stroke has ended.
-- A save holds a bar's wood and just its nearest 300 steps each way, and its text reads back as it was written. A bar that's opened from it has no stroke under way, and any 300 presses of Undo and Redo give it the same wood as they would have given the bar that was saved.
+- Apart from undo itself, putting back shavings and taking in another tab's work, the page changes wood only in such steps. Work on one bar leaves the other seven and their histories alone, and no shaving is taken once a stroke has ended.
+- Each shaving or swap adds the wood from before it to the history, and keeps all that was there. Putting back any number of those shavings gives just the wood from that many ago, with the earlier wood still behind it. Redoing the steps that this makes gives exactly the wood that was left, with the same steps still to redo. In every history, a stroke's shavings add up to it.
+- An outlook is given only for the bar and the wood that it's true of. If it's on course, just that many suggested cuts follow and leave the bar in tune, and the count is zero just when it's in tune already. If it's off course, they stop out of tune, at the error that it gives. Working one out always ends, and never panics.
+- Back on course begins only on wood that's off course. It changes the wood and history only to go back to wood that's on course, and all the wood that it passed is off course. It says that it found nothing only if all the wood in the history is off course. It's never still looking after a change of bars, or of that bar's wood or history in this tab's record.
+- A save holds a bar's wood and just its nearest 300 steps each way, with their shavings, and its text reads back as it was written. A bar that's opened from it has no stroke under way, and any 300 presses of Undo, Redo and Put back a shaving give it the same wood as they would have given the bar that was saved.
 - Taking in another tab's save gives that bar its wood and history, ends any stroke on it, and leaves the other seven alone. A save changes nothing just when it has the same wood, with no history or with the one that this tab would save.
 - The function that saves wood writes only to the part of the browser's storage that Stet brings back after a crash. That it's called after each change is only tested.
 - No shaving leaves a smaller tuning error than the suggested one, each one to its left leaves a larger one, and there's no suggestion just when no shaving lowers the error. None is offered for a bar that's in tune, or where the wood is at the minimum. Working out the tones and the suggestion always ends, and never panics.
@@ -64,23 +67,26 @@ In more detail:
 ### Where the proofs stop
 
 - The suggestion is the best one by the tones that the page works out. Nothing proves that those are the right tones.
+- The outlook's claims are about the wood that's passed to it. That the page passes the wood that it draws, and keeps a search going to its end, is only tested.
 - The rules of undo are proved of every method of `Bars`, the one record that holds the page's wood, and the compiler stops a handler from calling `Bars.new`. That doesn't say that a gesture calls the right method. Nor would it stop new code from putting back an old copy of the record, or from going around the methods inside bars.stet.
 - Nothing in shelf.stet is proved but where it writes. So choosing which saves to write, and which to take in, is only tested.
 
 ## What's checked at run time
 
-- Saved wood, and each step of a saved history, is checked against rule 1 as it's read. A history that someone has changed to other allowed thicknesses passes for a real one.
+- Saved wood, and each step of a saved history, is checked against rule 1 as it's read, and each stroke's shavings are replayed to see that they add up. A history that someone has changed so that it still does passes for a real one, as does a stroke that's been made to look like an earlier version's.
 - Some indexes and sums in the views, the gestures and the sound aren't proved safe, and would panic if they were wrong.
 
 ## What's only tested
 
 - The tones that the error is measured from. They're compared with the textbook's for an even bar, and to within 3 cents with an exact solution for generated carvings and for jagged wood of any allowed thickness. Turning them into cents is tested on examples.
-- Taking every suggested cut tunes each of the eight fresh bars. It may not tune one that you've begun, since it looks just one shaving ahead.
+- Taking every suggested cut tunes each of the eight fresh bars. So an uncarved bar that's off the bench goes unmarked without being looked at.
 - The gestures, and where a stroke ends. A drag also ends if a second button is pressed (test/buttons.mjs) or the window loses the focus, though the apprentice carries on. sessions.tests shuffles clicks, drags, keys, reloads and another tab's cuts, and compares what's drawn, saved and undone with a plain model.
 - Saving, including two tabs that carve at once, a tab that has missed another's save, and a full storage. saving.tests also delays and damages the saves. test/storage.mjs fills Chromium's own storage, so that wood is saved alone.
 - That a bad history costs no wood. saves.tests cuts a history short, and spoils it, at every character, and history.tests does the like to an open page.
-- That Undo and Redo stop at another tab's work that they've only just learned of.
-- Long histories on the built page. test/long_history.mjs undoes 305 steps, or 300 after a reload, and test/storage.mjs fails if a shaving takes three times as long with all eight histories full.
+- That Undo, Redo, Put back a shaving and Back on course stop at another tab's work that they've only just learned of.
+- Where a stroke is split. carving.tests compares generated histories with a model that keeps every wood.
+- What the page says of the outlook and of Back on course, the marks in the set, and when the two buttons are disabled. The three seconds are tested on a simulated clock. By hand, on the built page, an outlook took 0.3 to 0.7 seconds, and Back on course up to a quarter of a second for each shaving. test/look_ahead.mjs checks that real workers do that work while the page stays free, and that one which fails to load is replaced.
+- Long histories on the built page. test/long_history.mjs undoes 305 steps, or 300 after a reload, and test/storage.mjs fails if a shaving takes three times as long with all eight histories full, even of strokes of 420 shavings.
 - A crash. test/crash.mjs kills Chromium ten seconds after a set is tuned, and finds it tuned on the next start, with steps to undo.
 - The keys, the figures and drawings, the tunes, and which tones are sent to the speaker. test/layouts.mjs and test/every_key.mjs send the keys of other layouts, and phone.tests measures a phone's first screen.
 - The sound itself. test/sound.mjs records the built page in Chromium, and checks that a bar can be heard at the three pitches shown, that a rough one clunks and a tuned one rings, that a shaving can be heard, that a visit's first sound is as loud as later ones, and that a chord of all eight, rough or tuned, doesn't clip. It can't tell whether they sound good. test/touch.mjs checks that a finger's first tap starts the sound.
@@ -91,12 +97,13 @@ It's in site/src, with the tests and styles beside the files that they're for.
 
 | Files | What they have |
 |-|-|
-| wood, carving, bars, saves, advice | The four rules, and their claims |
+| wood, strokes, carving, bars, saves, advice, course | The rules, and their claims |
 | vibration, tuning, timbre | From thickness to tones, error and sound |
 | notes, tunes, drawing | The eight bars, the scores, and a bar's outline |
 | workshop, scraper, mallet, controls | The state, and what changes it |
+| lookout | The outlook and Back on course's search, worked out in workers |
 | shelf | The saves in the browser's storage |
 | app, bench, flex, tones, tools, marimba, player, guide | The views |
 | speaker | Web Audio, behind a port |
 
-The page uses Stet's look, icons and widgets/shortcuts. The keys that play notes are handled directly, since they mustn't repeat when they're held. It leaves out extra/undo, which forgets its oldest steps and keeps its history private, because exact undo is a rule that's proved here. The three rows of tones aren't an extra/data_table, because they're charts that have to line up under the bar.
+The page uses Stet's look, icons and widgets/shortcuts. The keys that play notes are handled directly, since they mustn't repeat when they're held. It leaves out extra/undo, which forgets its oldest steps and keeps its history private, because exact undo is a rule that's proved here. What Back on course says isn't in widgets/toasts, because it takes the place of the progress, has to go when the wood changes, and would cover the buttons on a phone. The three rows of tones aren't an extra/data_table, because they're charts that have to line up under the bar.
