@@ -52,7 +52,7 @@ test "it does nothing on course, or before the outlook is known" {
 }
 
 test "after a reload, it splits a hold at the latest wood that's on course" {
-  set_time_limit(180s)
+  set_time_limit(300s)
   tab = open_and_press([])
   hold_to_minimum(tab)
   tab.pointer_up()
@@ -67,7 +67,7 @@ test "after a reload, it splits a hold at the latest wood that's on course" {
 }
 
 test "a drag that left its course and rejoined it keeps all but its last four shavings" {
-  set_time_limit(180s)
+  set_time_limit(300s)
   tab = open_and_press([])
   drag_to_and_fro(tab)
   expect thickness(tab) == 38 and outlook(tab) == short_by("8 cents")

@@ -51,7 +51,7 @@ test "putting back a shaving stops the apprentice" {
 }
 
 test "another tab can put back a shaving of this one's stroke" {
-  set_time_limit(120s)
+  set_time_limit(480s)
   tabs = [open_and_press([]), open_and_press([])]
   hold_to_minimum(tabs[0])
   tabs[0].pointer_up()

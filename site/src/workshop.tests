@@ -79,6 +79,7 @@ test "a drag ends when another tab carves the same bar, and goes on if it's anot
 }
 
 test "the apprentice stops when another tab carves the same bar" {
+  set_time_limit(120s)
   first = open_tab("/")
   second = open_tab("/")
   first.click("Let the apprentice carve")
