@@ -85,7 +85,7 @@ In more detail:
 - That a bad history costs no wood. saves.tests cuts a history short, and spoils it, at every character, and history.tests does the like to an open page.
 - That Undo, Redo, Put back a shaving and Back on course stop at another tab's work that they've only just learned of.
 - Where a stroke is split. carving.tests compares generated histories with a model that keeps every wood.
-- What the page says of the outlook and of Back on course, the marks in the set, and when the two buttons are disabled. The three seconds are tested on a simulated clock. By hand, on the built page, an outlook took 0.3 to 0.7 seconds, and Back on course up to a quarter of a second for each shaving. test/look_ahead.mjs checks that real workers do that work while the page stays free, and that one which fails to load is replaced.
+- What the page says of the outlook and of Back on course, the marks in the set, and when the two buttons are disabled. The three seconds are tested on a simulated clock. By hand, on the built page, an outlook took 0.3 to 0.7 seconds, and Back on course took 2.4 seconds to put back 37 shavings. test/look_ahead.mjs checks that real workers do that work while the page stays free, and that one which fails to load is replaced.
 - Long histories on the built page. test/long_history.mjs undoes 305 steps, or 300 after a reload, and test/storage.mjs fails if a shaving takes three times as long with all eight histories full, even of strokes of 420 shavings.
 - A crash. test/crash.mjs kills Chromium ten seconds after a set is tuned, and finds it tuned on the next start, with steps to undo.
 - The keys, the figures and drawings, the tunes, and which tones are sent to the speaker. test/layouts.mjs and test/every_key.mjs send the keys of other layouts, and phone.tests measures a phone's first screen.
