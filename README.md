@@ -14,6 +14,7 @@ The page works out each bar's main note and two overtones from its thickness, sh
 - **Carve** by clicking, dragging or holding under the big bar, until its three needles are in their green bands. The charts below it show what a shaving in each place would do.
 - **Strike** it by clicking its top, or above the scraper with V. Where you hit it changes which tones you hear.
 - **Play** the set at any time with A S D F G H J K, or 1 to 8, or leave a tune running while you carve. Click a bar to put it on the bench.
+- **Choose a concert pitch** beside the set: A = 440, 442 or 443 Hz.
 - **Get help** from the green mark, which is the suggested cut, or let the apprentice take one after another.
 - **Watch the outlook,** which says whether those cuts would tune the bar. If they wouldn't, press Back on course, or put back one shaving at a time.
 
@@ -28,11 +29,15 @@ The keys for carving are listed at the foot of the page.
 5. The outlook is true of the wood that's shown. If it says 77 cuts, exactly 77 suggested cuts tune the bar, and if it says off course, they stop where it says.
 6. Back on course stops at the latest wood in the history that's on course, or changes nothing.
 7. Going back only ever gives wood that the bar really had, and Redo leads exactly to the wood that was left.
+8. Choosing a concert pitch never changes any bar's wood or history, and at 440 every goal is just what it was before there was a choice.
 
 In more detail:
 
 - **A shaving** is one layer thick and five sections long. In a hollow, the curved blade also takes a layer from the walls: from a section that's 3, 4 or 5 from its center, if that's at least 8, 16 or 24 shavings thicker than the center. It spares any section that's at the minimum, and is refused if its center is.
 - **A bar is in tune** when its main note is within 10 cents of its goal, and its overtones are within 25 and 40 cents of 4 and 10 times that main note. The **tuning error** is the root of the summed squares of the whole cents by which they overstep those limits. Of two equally good cuts, the left one is suggested.
+- **There's one concert pitch for the whole set.** A bar's goal is its note at A = 440, times that pitch, divided by 440. The needles, the tuning error, the count of bars in tune, the suggested cut and Hear the goal follow a change at once, and the outlook and the marks are worked out again. A bar still sounds at the pitches that its wood gives, though the tube under it follows the goal.
+- **A change of pitch** isn't a step to undo. It ends any stroke under way, calls Back on course off, and clears what that found, but a tune keeps playing. Choosing the pitch that's already chosen does nothing.
+- **The pitch is saved in the browser,** and a change in another tab acts as one in this tab. The page opens at 440 unless one of the three is saved, but an open tab keeps its pitch if the save is damaged or removed. A pitch that can't be saved holds, with no notice, until a reload or until another tab saves a choice.
 - **A fraction of a cent isn't a help.** Cuts are ranked by whole cents.
 - **The suggestion looks one shaving ahead,** and it and the apprentice carry on even off course.
 - **A bar is on course** if it's in tune, or if taking every suggested cut would tune it. Off course needn't mean ruined, since a clever hand may still tune it.
