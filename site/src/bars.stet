@@ -7,7 +7,7 @@ import ./carving {
   redo_leads_back,
 }
 import ./course { Course, is_on_course }
-import ./notes { Note }
+import ./notes { Goal, Note, Pitch }
 import ./saves { SavedBar, is_opened_from }
 import ./strokes { Shavings }
 import ./wood { Profile, Section }
@@ -25,6 +25,7 @@ pub type Bars {
   carvings: Carvings,
   // The bar on the bench.
   pub readonly note: Note = :c4,
+  pub readonly pitch: Pitch = :a440,
   pub readonly carver: Carver? = none,
   pub readonly search: Search? = none,
 }
@@ -42,11 +43,11 @@ pub type Bars {
   // A search has passed only wood that's off course, and gives up only at the history's beginning.
   claim if @search is some(:looking(count)) {
     0 < count <= @bench().total_shavings()
-      and is_off_course_for(count, @note, @bench())
+      and is_off_course_for(count, @goal(), @bench())
       and @bench().wood_back(count) is not none
   }
   claim if @search is some(:found_nothing) {
-    is_off_course_for(@bench().total_shavings() + 1, @note, @bench())
+    is_off_course_for(@bench().total_shavings() + 1, @goal(), @bench())
   }
   // Changing bars, or the wood or history on the bench, calls a search off.
   claim every pub method {
@@ -56,9 +57,9 @@ pub type Bars {
   }
 
 // Putting back fewer than this many shavings, or none, leaves the bar off course.
-spec fn is_off_course_for(count: Int, note: Note, bar: Carving) -> Bool {
+spec fn is_off_course_for(count: Int, goal: Goal, bar: Carving) -> Bool {
   every fewer in 0..count {
-    bar.wood_back(fewer) is some(profile) and not is_on_course(note, profile)
+    bar.wood_back(fewer) is some(profile) and not is_on_course(goal, profile)
   }
 }
 
@@ -67,8 +68,8 @@ spec fn is_sound_search(before: Carving, after: Bars) -> Bool {
   if after.search is some(:went_back(count)) {
     is_behind(after.bench(), count, before)
       and redo_leads_back(before, after.bench())
-      and is_on_course(after.note, after.bench().profile)
-      and is_off_course_for(count, after.note, before)
+      and is_on_course(after.goal(), after.bench().profile)
+      and is_off_course_for(count, after.goal(), before)
       and after.carver is none
   } else {
     has_same_wood_and_history(after.bench(), before)
@@ -88,6 +89,7 @@ pub fn Bars.new(saved: [SavedBar]) -> Bars {
 
 pub fn Bars.of(self, bar: Note) -> read Carving { @carvings[Int(bar)] }
 pub fn Bars.bench(self) -> read Carving { @of(@note) }
+pub fn Bars.goal(self) -> Goal { @note.at(@pitch) }
 
 pub fn Bars.put_on_bench(edit self, bar: Note) {
   claim @note == bar and @carver == if bar == old @note { old @carver } else { none }
@@ -184,7 +186,7 @@ pub fn Bars.put_back_shaving(edit self) {
 
 // Begins to look back for wood that's on course, if `known` shows that the bench's wood isn't.
 pub fn Bars.begin_search(edit self, known: Course) {
-  claim if known.outlook(@note, old @bench().profile) is some(:off_course(_)) {
+  claim if known.outlook(@goal(), old @bench().profile) is some(:off_course(_)) {
     @carver is none
       and @search is some(:looking(_) | :found_nothing)
       and has_same_wood_and_history(@bench(), old @bench())
@@ -192,7 +194,7 @@ pub fn Bars.begin_search(edit self, known: Course) {
     identical(self, old self)
   }
 
-  if known.outlook(@note, @bench().profile) is not some(:off_course(_)) { return }
+  if known.outlook(@goal(), @bench().profile) is not some(:off_course(_)) { return }
   @end_stroke()
   @look_past(0)
 }
@@ -210,7 +212,7 @@ pub fn Bars.wood_to_try(self) -> Profile? {
 // Goes back to the wood to try if it's on course, or else looks past it. A course that isn't that
 // wood's changes nothing, since it may come after the search has been called off.
 pub fn Bars.go_on_searching(edit self, found: Course) {
-  claim if old @wood_to_try() is some(profile) and found.outlook(@note, profile) is not none {
+  claim if old @wood_to_try() is some(profile) and found.outlook(@goal(), profile) is not none {
     @search != old @search and @search is not none and is_sound_search(old @bench(), self)
   } else {
     identical(self, old self)
@@ -218,7 +220,7 @@ pub fn Bars.go_on_searching(edit self, found: Course) {
 
   some(:looking(count)) = @search else return
   profile = @wood_to_try() else return
-  match found.outlook(@note, profile) {
+  match found.outlook(@goal(), profile) {
     none => {}
     some(:off_course(_)) => @look_past(count)
     some(:on_course(_)) => {
@@ -230,7 +232,7 @@ pub fn Bars.go_on_searching(edit self, found: Course) {
 }
 
 fn Bars.look_past(edit self, count: Shavings) {
-  proved require count >= 0 and is_off_course_for(count + 1, @note, @bench())
+  proved require count >= 0 and is_off_course_for(count + 1, @goal(), @bench())
 
   @search = if count < @bench().shavings() { :looking(count + 1) } else { :found_nothing }
 }

@@ -38,13 +38,13 @@ test "a course that comes after the search has moved on, or been called off, cha
   var set = Bars(Note.all.map(_ => SavedBar(dug(60))))
   set.begin_stroke(:hand)
   for _ in 0..3 { expect set.shave(14) }
-  set.begin_search(course.of(:c4, dug(63)))
+  set.begin_search(course.of(Note.c4.at(:a440), dug(63)))
   expect set.search == Search.looking(1) and set.wood_to_try() == dug(62)
-  set.go_on_searching(course.of(:c4, dug(61)))
-  set.go_on_searching(course.of(:d4, dug(62)))
+  set.go_on_searching(course.of(Note.c4.at(:a440), dug(61)))
+  set.go_on_searching(course.of(Note.d4.at(:a440), dug(62)))
   expect set.search == Search.looking(1)
-  set.go_on_searching(course.of(:c4, dug(62)))
+  set.go_on_searching(course.of(Note.c4.at(:a440), dug(62)))
   set.call_off_search()
-  set.go_on_searching(course.of(:c4, dug(61)))
+  set.go_on_searching(course.of(Note.c4.at(:a440), dug(61)))
   expect set.search is none and set.bench().profile == dug(63)
 }

@@ -2,86 +2,86 @@
 must not panic
 
 import ./advice
-import ./notes { Note }
+import ./notes { Goal }
 import ./tuning
 import ./wood { Profile }
 
 // How many cuts are suggested, one after another, until none is.
-pub spec fn cuts_to_go(note: Note, profile: Profile) -> Int {
+pub spec fn cuts_to_go(goal: Goal, profile: Profile) -> Int {
   claim result >= 0
-  decreases tuning.offsets(note, profile).error()
+  decreases tuning.offsets(goal, profile).error()
 
-  cut = advice.suggested_cut(note, profile) else return 0
-  1 + cuts_to_go(note, wood.shaved(profile, cut))
+  cut = advice.suggested_cut(goal, profile) else return 0
+  1 + cuts_to_go(goal, wood.shaved(profile, cut))
 }
 
 // The wood that those cuts leave.
-pub spec fn last_wood(note: Note, profile: Profile) -> Profile {
-  decreases tuning.offsets(note, profile).error()
+pub spec fn last_wood(goal: Goal, profile: Profile) -> Profile {
+  decreases tuning.offsets(goal, profile).error()
 
-  cut = advice.suggested_cut(note, profile) else return profile
-  last_wood(note, wood.shaved(profile, cut))
+  cut = advice.suggested_cut(goal, profile) else return profile
+  last_wood(goal, wood.shaved(profile, cut))
 }
 
-pub spec fn is_on_course(note: Note, profile: Profile) -> Bool {
-  tuning.offsets(note, last_wood(note, profile)).is_in_tune()
+pub spec fn is_on_course(goal: Goal, profile: Profile) -> Bool {
+  tuning.offsets(goal, last_wood(goal, profile)).is_in_tune()
 }
 
 pub type Outlook = on_course(cuts: Int) | off_course(cents_short: Int)
 
 // Each wood that the suggested cuts pass through. Finding them takes a good part of a second, and
 // gives the outlook of them all.
-pub type Course { note: Note, woods: List<Profile>, cents_short: Int }
+pub type Course { goal: Goal, woods: List<Profile>, cents_short: Int }
   claim every i, profile in @woods {
-    cuts_to_go(@note, profile) == @woods.size - 1 - i
-      and tuning.offsets(@note, last_wood(@note, profile)).error_cents() == @cents_short
+    cuts_to_go(@goal, profile) == @woods.size - 1 - i
+      and tuning.offsets(@goal, last_wood(@goal, profile)).error_cents() == @cents_short
   }
 
 // If the cuts join a course that's known, the rest of it isn't worked out again.
-pub fn of(note: Note, start: Profile, known: Course? = none) -> Course {
-  claim result.outlook(note, start) is not none
+pub fn of(goal: Goal, start: Profile, known: Course? = none) -> Course {
+  claim result.outlook(goal, start) is not none
   claim terminates
 
   var woods = List<Profile>(), now: Profile = start
   loop {
     invariant (woods.first() else now) == start
     invariant every i, profile in woods {
-      cuts_to_go(note, profile) == cuts_to_go(note, now) + woods.size - i
-        and last_wood(note, profile) == last_wood(note, now)
+      cuts_to_go(goal, profile) == cuts_to_go(goal, now) + woods.size - i
+        and last_wood(goal, profile) == last_wood(goal, now)
     }
 
-    decreases tuning.offsets(note, now).error()
+    decreases tuning.offsets(goal, now).error()
 
-    if known is some(course) and course.note == note and course.woods.find(now) is some(i) {
-      return Course { note, woods: woods + course.woods[i..], cents_short: course.cents_short }
+    if known is some(course) and course.goal == goal and course.woods.find(now) is some(i) {
+      return Course { goal, woods: woods + course.woods[i..], cents_short: course.cents_short }
     }
 
     woods.push(now)
-    cut = advice.suggested_cut(note, now) else break
+    cut = advice.suggested_cut(goal, now) else break
     now = wood.shaved(now, cut)
   }
 
-  Course { note, woods, cents_short: tuning.offsets(note, now).error_cents() }
+  Course { goal, woods, cents_short: tuning.offsets(goal, now).error_cents() }
 }
 
-// It's none for another bar, or for wood that this course doesn't pass through.
-pub fn Course.outlook(self, note: Note, profile: Profile) -> Outlook? {
-  claim (result is not none) == (note == @note and @woods.has(profile))
+// It's none for another bar or pitch, or for wood that this course doesn't pass through.
+pub fn Course.outlook(self, goal: Goal, profile: Profile) -> Outlook? {
+  claim (result is not none) == (goal == @goal and @woods.has(profile))
   claim if result is some(:on_course(cuts)) {
-    is_on_course(note, profile) and cuts == cuts_to_go(note, profile)
+    is_on_course(goal, profile) and cuts == cuts_to_go(goal, profile)
   }
 
   // Nobody is told to go on cutting a bar that's in tune, or that a sour one needs no more cuts.
   claim if result is some(found) {
-    (found == :on_course(0)) == tuning.offsets(note, profile).is_in_tune()
+    (found == :on_course(0)) == tuning.offsets(goal, profile).is_in_tune()
   }
 
   claim if result is some(:off_course(cents)) {
-    not is_on_course(note, profile)
-      and cents == tuning.offsets(note, last_wood(note, profile)).error_cents()
+    not is_on_course(goal, profile)
+      and cents == tuning.offsets(goal, last_wood(goal, profile)).error_cents()
   }
 
-  if note != @note { return none }
+  if goal != @goal { return none }
   cuts = @woods.size - 1 - try @woods.find(profile)
   if @cents_short == 0 { :on_course(cuts) } else { :off_course(@cents_short) }
 }

@@ -1,5 +1,5 @@
 import ./advice
-import ./notes { Note }
+import ./notes { Note, Pitch }
 import ./wood { Profile, Section, Thickness }
 
 pub fn even_bar(thickness: Thickness) -> Profile { List.filled(wood.section_count, thickness) }
@@ -15,8 +15,11 @@ pub fn dug(shavings: Int) -> Profile {
   shaved_at(Note.c4.blank(), List.filled(shavings, wood.middle))
 }
 
-pub fn tuned_by_advice(note: Note) -> Profile {
+pub fn tuned_by_advice(note: Note, pitch: Pitch = :a440) -> Profile {
   var profile: Profile = note.blank()
-  while advice.suggested_cut(note, profile) is some(cut) { profile = wood.shaved(profile, cut) }
+  while advice.suggested_cut(note.at(pitch), profile) is some(cut) {
+    profile = wood.shaved(profile, cut)
+  }
+
   profile
 }

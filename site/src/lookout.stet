@@ -1,16 +1,17 @@
 // Works out each bar's course on another core, so that nothing on the page waits for it.
 import worker
 import ./course { Course, Outlook }
-import ./notes { Note }
+import ./notes { Goal, Note }
 import ./wood { Profile }
 import ./workshop
 
-// The latest course that was found for each bar. It only answers for the wood along it.
+// The latest course that was found for each bar. It only answers for the wood along it, and at its
+// own pitch.
 var courses: List<Course?> = List.filled(Note.all.size, none)
 
-// It's none until it has been worked out for the wood that the bar has now.
+// It's none until it has been worked out for the wood and the goal that the bar has now.
 pub fn outlook_of(bar: Note) -> Outlook? {
-  @courses[Int(bar)]?.outlook(bar, workshop.profile_of(bar))
+  @courses[Int(bar)]?.outlook(workshop.goal_of(bar), workshop.profile_of(bar))
 }
 
 // The bar on the bench.
@@ -32,7 +33,7 @@ task look_ahead {
     // One shaving is often followed by another.
     await sleep(200ms)
     bar = @next_unknown else return
-    keep(bar, await work_out(bar, workshop.profile_of(bar), @courses[Int(bar)]))
+    keep(bar, await work_out(workshop.goal_of(bar), workshop.profile_of(bar), @courses[Int(bar)]))
   }
 }
 
@@ -50,17 +51,19 @@ task look_back {
   // The cuts from one wood often join the course of the wood that came after it.
   var latest = @courses[Int(workshop.note)]
   while workshop.wood_to_try() is some(profile) {
-    bar = workshop.note
-    found = await work_out(bar, profile, latest)
+    goal = workshop.goal
+    found = await work_out(goal, profile, latest)
     workshop.go_on_searching(found)
-    keep(bar, found)
+    keep(goal.note, found)
     latest = found
   }
 }
 
-fn work_out(bar: Note, take profile: Profile, take known: Course?) -> Course {
+fn work_out(goal: Goal, take profile: Profile, take known: Course?) -> Course {
   loop {
-    if await worker.run(() => course.of(bar, profile, known: known)) is some(found) { return found }
+    if await worker.run(() => course.of(goal, profile, known: known)) is some(found) {
+      return found
+    }
 
     // The worker's script couldn't be loaded, and the network may come back.
     await sleep(2s)
@@ -69,5 +72,7 @@ fn work_out(bar: Note, take profile: Profile, take known: Course?) -> Course {
 
 // A course that the bar has left in the meantime mustn't replace one that it has gone back to.
 fn keep(bar: Note, take found: Course) {
-  if found.outlook(bar, workshop.profile_of(bar)) is not none { @courses[Int(bar)] = found }
+  if found.outlook(workshop.goal_of(bar), workshop.profile_of(bar)) is not none {
+    @courses[Int(bar)] = found
+  }
 }

@@ -27,7 +27,8 @@ pub fn strike(note: Note, along: F64 = timbre.usual_spot) {
 pub fn strike_uncarved(note: Note) { sound(note, note.blank(), timbre.usual_spot) }
 
 fn sound(note: Note, profile: Profile, along: F64) {
-  Speaker.ring(timbre.struck(note, vibration.modes(profile, note.length_mm), along))
+  modes = vibration.modes(profile, note.length_mm)
+  Speaker.ring(timbre.struck(workshop.goal_of(note), modes, along))
   @blows[Int(note)] += 1
 }
 
@@ -36,7 +37,7 @@ pub fn play_alone(tone: Tone) {
   flex.show_alone(tone)
 }
 
-pub fn play_goal() { Speaker.ring(timbre.goal(workshop.note)) }
+pub fn play_goal() { Speaker.ring(timbre.perfect(workshop.goal)) }
 
 pub fn play_key(event: KeyEvent) {
   if bar_for_key(event) is some(note) { strike(note) }

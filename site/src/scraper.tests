@@ -107,7 +107,7 @@ test "a second finger can't drag the scraper, or end the first one's stroke" {
 
 test "a held scraper stops as soon as the bar is in tune" {
   var nearly: wood.Profile = Note.c4.blank(), tuned: wood.Profile = Note.c4.blank(), last_cut = 0
-  while advice.suggested_cut(:c4, tuned) is some(section) {
+  while advice.suggested_cut(Note.c4.at(:a440), tuned) is some(section) {
     nearly = replace(edit tuned, wood.shaved(tuned, section))
     last_cut = section
   }

@@ -136,7 +136,7 @@ fn Model.follow(edit self, tab: BrowserTab, step: Step) {
     :release => @release(tab)
     :take_suggestion => {
       tab.press("c")
-      cut = advice.suggested_cut(note, @bars[@bench].wood) else return
+      cut = advice.suggested_cut(note.at(:a440), @bars[@bench].wood) else return
       expect @bars[@bench].cut(cut)
       @last_cut = none
     }

@@ -1,5 +1,5 @@
 // What a bar sounds like when it's struck.
-import ./notes { Note }
+import ./notes { Goal }
 import ./tuning { Tone }
 import ./vibration { Mode }
 
@@ -23,8 +23,8 @@ table seconds_range(tone: Tone) -> (F64, F64) {
 }
 
 // A tone is as loud as its mode's sway under the mallet, so a blow on a still point leaves it out.
-pub fn struck(note: Note, modes: [Mode], along: F64) -> List<Partial> {
-  bloom = resonance(tuning.exact_cents(note, modes, :main))
+pub fn struck(goal: Goal, modes: [Mode], along: F64) -> List<Partial> {
+  bloom = resonance(tuning.exact_cents(goal, modes, :main))
   Tone.all.map(tone => {
     mode = modes[Int(tone)]
     partial(tone, mode.hertz, mode.sway_at(along).abs(), bloom)
@@ -32,14 +32,14 @@ pub fn struck(note: Note, modes: [Mode], along: F64) -> List<Partial> {
 }
 
 // What the bar would sound like if it were perfect.
-pub fn goal(note: Note) -> List<Partial> {
-  Tone.all.map(tone => partial(tone, note.hertz * F64(tone.ratio), 0.7, 1.0))
+pub fn perfect(goal: Goal) -> List<Partial> {
+  Tone.all.map(tone => partial(tone, goal.hertz() * F64(tone.ratio), 0.7, 1.0))
 }
 
 // One tone by itself, held long enough to hear its pitch.
 pub fn alone(mode: Mode) -> Partial { Partial { hertz: mode.hertz, loudness: 0.4, seconds: 1.6 } }
 
-// Under each bar hangs a tube that's cut to its note, and that answers as the bar nears that note.
+// Under each bar hangs a tube that's cut to its goal, and that answers as the bar nears that goal.
 fn resonance(cents: F64) -> F64 { 1.0 / (1.0 + (cents / 400.0).pow(2.0)) }
 
 fn partial(tone: Tone, hertz: F64, sway: F64, bloom: F64) -> Partial {

@@ -10,7 +10,7 @@ import ./workshop
 
 const tallest_column = 24.0
 
-live shifts = tuning.shifts(workshop.note, workshop.profile)
+live shifts = tuning.shifts(workshop.goal, workshop.profile)
 
 pub view Tones() {
   <div class="band legend">
@@ -93,7 +93,7 @@ view Gauge(tone: Tone) {
 }
 
 fn goal_text(tone: Tone) -> Text {
-  if tone == :main { return "Goal {workshop.note.hertz.to_fixed(0)} Hz" }
+  if tone == :main { return "Goal {workshop.goal.hertz().to_fixed(0)} Hz" }
   ratio = workshop.modes[Int(tone)].hertz / workshop.modes[0].hertz
   "×{ratio.to_fixed(2)}, goal ×{tone.ratio}"
 }

@@ -13,7 +13,7 @@ test "the mark is on the suggested cut, and the button takes just that one" {
   tab = open_tab("/")
   tab.click("E4")
   point_under(tab, 2)
-  cut = advice.suggested_cut(:e4, Note.e4.blank()) else panic("no cut was suggested")
+  cut = advice.suggested_cut(Note.e4.at(:a440), Note.e4.blank()) else panic("no cut was suggested")
   mark = tab.attribute(css("#suggestion"), "transform") else panic("the mark has no place")
   expect mark.starts_with("translate({44 + 24 * cut} ")
   tab.click("Take the suggested cut")

@@ -1,5 +1,5 @@
 // How far a bar is from being in tune.
-import ./notes { Note }
+import ./notes { Goal }
 import ./vibration { Mode }
 import ./wood { Profile }
 
@@ -71,30 +71,30 @@ pub fn Offsets.error_cents(self) -> Int {
 
 // An overtone's goal follows the bar's own main note, since it's the gap between them that gives
 // the sound its color.
-pub fn exact_cents(note: Note, modes: [Mode], tone: Tone) -> F64 {
+pub fn exact_cents(goal: Goal, modes: [Mode], tone: Tone) -> F64 {
   require modes.size == Tone.all.size
 
-  goal = if tone == :main { note.hertz } else { modes[0].hertz * F64(tone.ratio) }
-  1200.0 * (modes[Int(tone)].hertz / goal).log2()
+  wanted = if tone == :main { goal.hertz() } else { modes[0].hertz * F64(tone.ratio) }
+  1200.0 * (modes[Int(tone)].hertz / wanted).log2()
 }
 
-pub fn offsets(note: Note, profile: Profile) -> Offsets {
-  modes = vibration.modes(profile, note.length_mm)
+pub fn offsets(goal: Goal, profile: Profile) -> Offsets {
+  modes = vibration.modes(profile, goal.note.length_mm)
   Offsets {
-    main: whole_cents(exact_cents(note, modes, :main)),
-    first: whole_cents(exact_cents(note, modes, :first)),
-    second: whole_cents(exact_cents(note, modes, :second)),
+    main: whole_cents(exact_cents(goal, modes, :main)),
+    first: whole_cents(exact_cents(goal, modes, :first)),
+    second: whole_cents(exact_cents(goal, modes, :second)),
   }
 }
 
 fn whole_cents(cents: F64) -> Cents { cents.round().to_int_clamped(-farthest, farthest) }
 
 // How many cents one shaving would move each tone against its goal, by section and then by tone.
-pub fn shifts(note: Note, profile: Profile) -> List<List<F64>> {
-  now = vibration.modes(profile, note.length_mm)
+pub fn shifts(goal: Goal, profile: Profile) -> List<List<F64>> {
+  now = vibration.modes(profile, goal.note.length_mm)
   List.filled_by(wood.section_count, center => {
-    after = vibration.modes(wood.shaved(profile, center), note.length_mm)
-    Tone.all.map(tone => exact_cents(note, after, tone) - exact_cents(note, now, tone))
+    after = vibration.modes(wood.shaved(profile, center), goal.note.length_mm)
+    Tone.all.map(tone => exact_cents(goal, after, tone) - exact_cents(goal, now, tone))
   })
 }
 

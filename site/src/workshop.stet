@@ -3,7 +3,7 @@ import storage
 import ./advice
 import ./bars { Bars, Carver }
 import ./course { Course }
-import ./notes { Note }
+import ./notes { Goal, Note }
 import ./saves
 import ./shelf
 import ./tuning { Offsets }
@@ -14,12 +14,15 @@ var set = Bars(Note.all.map(bar => shelf.saved_bar(bar)))
 
 live other_tabs = storage.watch(shelf.key_prefix, on.outside_change: _ = follow_other_tab())
 
+pub live pitch = @set.pitch
+
 // The bar on the bench.
 pub live note = @set.note
+pub live goal = goal_of(@note)
 pub live profile = profile_of(@note)
 pub live modes = vibration.modes(@profile, @note.length_mm)
 pub live offsets = offsets_of(@note)
-pub live suggested_cut = advice.suggested_cut(@note, @profile)
+pub live suggested_cut = advice.suggested_cut(@goal, @profile)
 pub live is_uncarved = @profile == @note.blank()
 pub live can_undo = @set.bench().can_undo()
 pub live can_redo = @set.bench().can_redo()
@@ -33,10 +36,11 @@ pub live search = @set.search
 pub live is_searching = @search is some(:looking(_))
 pub live shavings_taken = @set.bench().shavings()
 
-live all_offsets = Note.all.map(bar => tuning.offsets(bar, profile_of(bar)))
+live all_offsets = Note.all.map(bar => tuning.offsets(goal_of(bar), profile_of(bar)))
 pub live tuned_count = @all_offsets.count(found => found.is_in_tune())
 pub live first_untuned = Note.all.first_where(bar => not offsets_of(bar).is_in_tune())
 
+pub fn goal_of(bar: Note) -> Goal { bar.at(@pitch) }
 pub fn profile_of(bar: Note) -> Profile { @set.of(bar).profile }
 pub fn offsets_of(bar: Note) -> Offsets { @all_offsets[Int(bar)] }
 
