@@ -4,7 +4,7 @@ import ./controls
 import ./guide { Guide }
 import ./lookout
 import ./mallet
-import ./marimba { Marimba }
+import ./marimba { ConcertPitch, Marimba }
 import ./notes { Note }
 import ./player { Player }
 import ./scraper
@@ -47,6 +47,7 @@ view Page() {
         <p class="muted">
           "Play it at any time with the keys A to K. Click a bar to put it on the bench."
         </p>
+        <ConcertPitch/>
       </div>
       <Marimba/>
       <Player/>

@@ -199,3 +199,26 @@ test "it stops the apprentice, and takes back its cuts too" {
   wait(1s)
   expect drawn_profile(tab) == dug(61) and Speaker.scrape.calls.size == cuts
 }
+
+test "a new pitch calls it off, and the pitch that's already chosen doesn't" {
+  set_time_limit(120s)
+  (pitch, words, left) = each(("442 Hz", "", 34), ("440 Hz", "Put back 3 shavings.", 37))
+  tab = open_off_course(dug_text([64]))
+  tab.click(back)
+  tab.click(pitch)
+  wait(3s)
+  expect report(tab) == words and thickness(tab) == left
+}
+
+test "it goes back further at a pitch that needs more wood, and a new pitch clears what it found" {
+  set_time_limit(300s)
+  tab = open_and_press([])
+  drag_to_and_fro(tab)
+  tab.press_in("442 Hz", "enter")
+  expect outlook(tab) == short_by("7 cents")
+  tab.press("m")
+  expect final_report(tab) == "Put back 10 shavings."
+  expect outlook_now(tab) == "On course: 39 cuts to go"
+  tab.click("443 Hz")
+  expect report(tab) == ""
+}

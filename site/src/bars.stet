@@ -1,5 +1,5 @@
-// The eight bars, which of them is on the bench, and the stroke or search that's under way. These
-// methods are all that the page can do to its wood.
+// The eight bars, their pitch, which of them is on the bench, and the stroke or search that's under
+// way. These methods are all that the page can do to its wood.
 must not panic
 
 import ./carving {
@@ -40,6 +40,7 @@ pub type Bars {
     every bar: Note { can_be_undone((old self).of(bar), @of(bar)) }
   }
   claim every pub method except [put_on_bench] { @note == old @note }
+  claim every pub method except [choose_pitch] { @pitch == old @pitch }
   // A search has passed only wood that's off course, and gives up only at the history's beginning.
   claim if @search is some(:looking(count)) {
     0 < count <= @bench().total_shavings()
@@ -49,10 +50,10 @@ pub type Bars {
   claim if @search is some(:found_nothing) {
     is_off_course_for(@bench().total_shavings() + 1, @goal(), @bench())
   }
-  // Changing bars, or the wood or history on the bench, calls a search off.
+  // Changing bars or the pitch, or the wood or history on the bench, calls a search off.
   claim every pub method {
     if @search is some(:looking(_)) {
-      @note == old @note and has_same_wood_and_history(@bench(), old @bench())
+      @goal() == old @goal() and has_same_wood_and_history(@bench(), old @bench())
     }
   }
 
@@ -99,6 +100,20 @@ pub fn Bars.put_on_bench(edit self, bar: Note) {
   @end_stroke()
   @search = none
   @note = bar
+}
+
+pub fn Bars.choose_pitch(edit self, pitch: Pitch) {
+  claim @pitch == pitch
+  claim every bar: Note { has_same_wood_and_history(@of(bar), (old self).of(bar)) }
+  claim if pitch == old @pitch {
+    identical(self, old self)
+  } else {
+    @carver is none and @search is none
+  }
+
+  if pitch == @pitch { return }
+  @call_off_search()
+  @pitch = pitch
 }
 
 pub fn Bars.begin_stroke(edit self, who: Carver) {

@@ -48,3 +48,15 @@ test "a course that comes after the search has moved on, or been called off, cha
   set.go_on_searching(course.of(Note.c4.at(:a440), dug(61)))
   expect set.search is none and set.bench().profile == dug(63)
 }
+
+test "a course is no reason to go back at another pitch" {
+  var set = Bars(Note.all.map(_ => SavedBar(dug(61))))
+  set.begin_stroke(:hand)
+  expect set.shave(14)
+  set.choose_pitch(:a442)
+  set.begin_search(course.of(Note.c4.at(:a440), dug(62)))
+  expect set.search is none
+  set.begin_search(course.of(Note.c4.at(:a442), dug(62)))
+  set.go_on_searching(course.of(Note.c4.at(:a440), dug(61)))
+  expect set.search == Search.looking(1) and set.bench().profile == dug(62)
+}

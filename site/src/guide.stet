@@ -20,6 +20,10 @@ pub view Guide() {
         "A cent is a hundredth of a semitone. The tuning error combines how far the three needles "
         "are outside their green bands. A gray column is a shaving that leaves a needle in its band."
       </p>
+      <p>
+        "Concert pitch is the A that the whole set is tuned to: 440 Hz is the standard, most concert "
+        "marimbas are made at 442, and many orchestras play at 443, so choose before the first cut."
+      </p>
     </div>
     <div>
       <h2>"Where to scrape"</h2>

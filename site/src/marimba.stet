@@ -3,12 +3,27 @@ import icons { Icon }
 import ./drawing
 import ./lookout
 import ./mallet
-import ./notes { Note }
+import ./notes { Note, Pitch }
 import ./workshop
 
 pub view Marimba() {
   <div class="frame" role="group" aria-label="The marimba">
     for note in Note.all { <Bar note={note}/> }
+  </div>
+}
+
+// These are buttons because the arrow keys move the scraper, and a select would keep the keys that
+// carve to itself.
+pub view ConcertPitch() {
+  <div class="pitch">
+    <small id="pitch-label" class="muted">"Concert pitch"</small>
+    <div class="segmented" role="group" aria-labelledby="pitch-label">
+      for pitch in Pitch.all {
+        <button aria-pressed={pitch == workshop.pitch} on.click={workshop.choose_pitch(pitch)}>
+          "{pitch.hertz} Hz"
+        </button>
+      }
+    </div>
   </div>
 }
 

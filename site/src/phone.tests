@@ -4,7 +4,7 @@ import ./helpers { even_bar, shaved_at, tuned_by_advice }
 import ./notes { Note }
 import ./speaker { Speaker }
 import ./visitor {
-  SilentSpeaker, as_saved, drag_to_and_fro, outlook, outlook_now, short_by, store_bar,
+  SilentSpeaker, as_saved, chosen_pitch, drag_to_and_fro, outlook, outlook_now, short_by, store_bar,
 }
 
 with test_tabs, Speaker = SilentSpeaker {}
@@ -54,6 +54,29 @@ test "so are the outlook and Back on course, and nothing moves as the outlook ch
   expect becomes_true(5s, () => tab.is_visible("Put back 4 shavings."))
   expect_bench_in_sight(tab)
   expect tab.bounding_boxes(fixed) == places
+}
+
+test "each pitch can be chosen, below a first screen that keeps its places" {
+  set_time_limit(120s)
+  tab = open_phone(has_touch: each(false, true))
+  expect_bench_in_sight(tab)
+  for box in tab.bounding_boxes(css(".pitch button")) {
+    expect box.y >= 720.0 and box.x >= 0.0 and box.x + box.width <= 390.0
+  }
+
+  places = places_on_page(tab)
+  for pitch in ["442 Hz", "443 Hz", "440 Hz"] {
+    tab.click(pitch)
+    expect chosen_pitch(tab) == pitch and not tab.overflows_horizontally(css("html"))
+    expect places_on_page(tab) == places
+  }
+}
+
+// These don't depend on how far the page has scrolled.
+fn places_on_page(tab: BrowserTab) -> List<(F64, F64)> {
+  top = tab.bounding_box(css("main")).y
+  tab.bounding_boxes(css("#bench, .track, .tools button, .pitch button"))
+    .map(box => (box.x, box.y - top))
 }
 
 // The last two give the longest figures.

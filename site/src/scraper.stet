@@ -22,7 +22,7 @@ pub data Curl { key id: Int, section: Section, thickness: Int }
 
 pub var curls: List<Curl> = []
 
-// Undo and a change of bars both end the stroke, even though the pointer may still be down.
+// Undo and a change of bars or pitch all end the stroke, even though the pointer may still be down.
 pub live is_held = @grip is not none and workshop.carver == :hand
 
 pub fn move_to(section: Int) { @place = section.clamp(0, wood.section_count - 1) }

@@ -101,6 +101,10 @@ pub fn whole_stroke_text(start: wood.Profile, end: wood.Profile) -> Text {
   json.fill(`{"profile": ?, "history": {"past": [?], "undone": []}}`, end, start)
 }
 
+pub fn chosen_pitch(tab: BrowserTab) -> Text {
+  tab.texts(css(".pitch [aria-pressed=true]")).join(", ")
+}
+
 pub fn outlook_now(tab: BrowserTab) -> Text { tab.texts(css("#outlook")).join("") }
 
 // The outlook, once the page has had the three seconds that it's allowed.

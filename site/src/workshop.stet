@@ -3,7 +3,7 @@ import storage
 import ./advice
 import ./bars { Bars, Carver }
 import ./course { Course }
-import ./notes { Goal, Note }
+import ./notes { Goal, Note, Pitch }
 import ./saves
 import ./shelf
 import ./tuning { Offsets }
@@ -45,6 +45,7 @@ pub fn profile_of(bar: Note) -> Profile { @set.of(bar).profile }
 pub fn offsets_of(bar: Note) -> Offsets { @all_offsets[Int(bar)] }
 
 pub fn put_on_bench(bar: Note) { @set.put_on_bench(bar) }
+pub fn choose_pitch(chosen: Pitch) { @set.choose_pitch(chosen) }
 pub fn begin_stroke(who: Carver) { @set.begin_stroke(who) }
 pub fn end_stroke() { @set.end_stroke() }
 
