@@ -21,8 +21,8 @@ with Speaker = WebSpeaker {}
 claim never uses bars.Bars.new except [workshop.set]
 claim never uses bars.Bars.adopt except [workshop.follow_other_tab]
 
-// Whatever the page saves goes through the function that puts it where it outlasts a crash.
-claim never uses Storage.set except [shelf.save]
+// Whatever the page saves goes through the functions that put it where it outlasts a crash.
+claim never uses Storage.set except [shelf.save, shelf.save_pitch]
 
 view Page() {
   <main class="dark" on.keydown={controls.press_key(event)}>

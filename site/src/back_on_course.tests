@@ -7,8 +7,8 @@ import ./saves
 import ./speaker { Speaker }
 import ./visitor {
   SilentSpeaker, as_saved, drag_to_and_fro, drawn_profile, hold_to_minimum, open_and_press, outlook,
-  outlook_now, saved_text, short_by, steps, store_bar, store_text, stored_bar, thickness,
-  whole_stroke_text,
+  outlook_now, saved_text, short_by, steps, store_bar, store_pitch, store_text, stored_bar,
+  thickness, whole_stroke_text,
 }
 
 with test_tabs, Speaker = SilentSpeaker {}
@@ -208,6 +208,15 @@ test "a new pitch calls it off, and the pitch that's already chosen doesn't" {
   tab.click(pitch)
   wait(3s)
   expect report(tab) == words and thickness(tab) == left
+}
+
+test "another tab's pitch calls it off, heard or not" {
+  set_time_limit(120s)
+  tab = open_off_course(dug_text([62]))
+  tab.click(back)
+  store_pitch(tab, "443", is_heard: each(true, false))
+  wait(1s)
+  expect report(tab) == "" and thickness(tab) == 36 and outlook(tab) == short_by("21 cents")
 }
 
 test "it goes back further at a pitch that needs more wood, and a new pitch clears what it found" {

@@ -25,7 +25,7 @@ pub type Bars {
   carvings: Carvings,
   // The bar on the bench.
   pub readonly note: Note = :c4,
-  pub readonly pitch: Pitch = :a440,
+  pub readonly pitch: Pitch,
   pub readonly carver: Carver? = none,
   pub readonly search: Search? = none,
 }
@@ -81,11 +81,12 @@ spec fn differ_only_in(changed: Note, a: Bars, b: Bars) -> Bool {
   every bar: Note { bar == changed or identical(a.of(bar), b.of(bar)) }
 }
 
-pub fn Bars.new(saved: [SavedBar]) -> Bars {
+pub fn Bars.new(saved: [SavedBar], pitch: Pitch) -> Bars {
   require saved.size == Note.all.size
   claim every bar: Note { is_opened_from(result.of(bar), saved[Int(bar)]) }
+  claim result.pitch == pitch
 
-  Bars { carvings: saved.map(bar => bar.opened()) }
+  Bars { carvings: saved.map(bar => bar.opened()), pitch }
 }
 
 pub fn Bars.of(self, bar: Note) -> read Carving { @carvings[Int(bar)] }

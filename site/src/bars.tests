@@ -1,6 +1,6 @@
 import ./helpers { dug, even_bar, shaved_at }
 
-fn even_set() -> Bars { Bars(Note.all.map(_ => SavedBar(even_bar(90)))) }
+fn even_set() -> Bars { Bars(Note.all.map(_ => SavedBar(even_bar(90))), :a440) }
 
 test "a stroke that's left for another bar doesn't join the next one" {
   var set = even_set()
@@ -35,7 +35,7 @@ test "a long history isn't cut short by another tab's save of the same steps" {
 }
 
 test "a course that comes after the search has moved on, or been called off, changes nothing" {
-  var set = Bars(Note.all.map(_ => SavedBar(dug(60))))
+  var set = Bars(Note.all.map(_ => SavedBar(dug(60))), :a440)
   set.begin_stroke(:hand)
   for _ in 0..3 { expect set.shave(14) }
   set.begin_search(course.of(Note.c4.at(:a440), dug(63)))
@@ -50,7 +50,7 @@ test "a course that comes after the search has moved on, or been called off, cha
 }
 
 test "a course is no reason to go back at another pitch" {
-  var set = Bars(Note.all.map(_ => SavedBar(dug(61))))
+  var set = Bars(Note.all.map(_ => SavedBar(dug(61))), :a440)
   set.begin_stroke(:hand)
   expect set.shave(14)
   set.choose_pitch(:a442)

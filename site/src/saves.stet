@@ -1,8 +1,9 @@
-// What a save holds of one bar, and how it's read back.
+// What a save holds of one bar or of the pitch, and how it's read back.
 must not panic
 
 import json { Json }
 import ./carving { Carving }
+import ./notes { Pitch }
 import ./strokes { Step, adds_up }
 import ./wood { Profile, Section }
 
@@ -109,6 +110,15 @@ fn steps_of(woods: [Profile], written_cuts: List<Cuts?>?) -> List<Step>? {
 }
 
 pub proof fn reads_back(saved: SavedBar) { claim decode(encode(saved)) == saved }
+
+pub fn encode_pitch(pitch: Pitch) -> Text { "{pitch.hertz}" }
+
+pub fn decode_pitch(text: Str) -> Pitch? {
+  claim (result is not none) == (text == "440" or text == "442" or text == "443")
+  claim every pitch: Pitch { (result == pitch) == (text == encode_pitch(pitch)) }
+
+  Pitch.all.first_where(pitch => encode_pitch(pitch) == text)
+}
 
 pub type Press = undo | redo | put_back
 

@@ -1,13 +1,14 @@
-// The bars that are saved in the browser, each with its history.
+// The bars that are saved in the browser, each with its history, and their pitch.
 // Each bar has a key of its own. There's no lock on this storage, so a tab that saved the whole set
 // could overwrite another tab's bar with a stale copy.
 import json { Json }
 import storage
-import ./notes { Note }
+import ./notes { Note, Pitch }
 import ./saves { SavedBar }
 import ./wood { Profile }
 
 pub const key_prefix = "marimba/"
+const pitch_key: Text = "{key_prefix}pitch"
 
 // Earlier versions of the page saved the whole set under one key, which is now just read once.
 data SavedSet { bars: Map<Text, Profile> = Map() }
@@ -70,4 +71,26 @@ fn stored_text(bar: Note) -> Text? { Storage.get(:unsent, key_of(bar)) }
 
 fn seen_in(text: Text?) -> Seen {
   Seen { text, saved: if text is some(found) { saves.decode(found) } else { none } }
+}
+
+// What the pitch's key held when this tab last read or wrote it.
+var pitch_text = Storage.get(:unsent, pitch_key)
+
+pub fn saved_pitch() -> Pitch? { saves.decode_pitch(try @pitch_text) }
+
+// The pitch that has been saved since this tab last looked. An older one isn't news, so a choice
+// that couldn't be saved doesn't give way to it.
+pub fn take_new_pitch() -> Pitch? {
+  text = Storage.get(:unsent, pitch_key)
+  if text == @pitch_text { return none }
+  @pitch_text = text
+  saved_pitch()
+}
+
+pub fn save_pitch(pitch: Pitch) {
+  // It outlasts a crash as the wood does, and can't overwrite any.
+  claim before Storage.set(area, key, _) { area == :unsent and key == "marimba/pitch" }
+
+  text = saves.encode_pitch(pitch)
+  if Storage.set(:unsent, pitch_key, text) { @pitch_text = text }
 }

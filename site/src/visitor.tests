@@ -46,6 +46,12 @@ pub fn store_bar(tab: BrowserTab, bar: Note, profile: List<Int>, is_heard: Bool 
   store_text(tab, bar, saved_text(profile), is_heard: is_heard)
 }
 
+pub fn stored_pitch(tab: BrowserTab) -> Text? { tab.stored(:unsent, "marimba/pitch") }
+
+pub fn store_pitch(tab: BrowserTab, text: Str?, is_heard: Bool = true) {
+  tab.store(:unsent, "marimba/pitch", text, is_heard: is_heard)
+}
+
 // Opens the page with these thicknesses saved, from the lowest bar up.
 pub fn open_with(profiles: [List<Int>]) -> BrowserTab {
   tab = open_tab("/")

@@ -1,4 +1,4 @@
-// The state of the eight bars, and which of them is on the bench.
+// The state of the eight bars, their pitch, and which of them is on the bench.
 import storage
 import ./advice
 import ./bars { Bars, Carver }
@@ -10,7 +10,7 @@ import ./tuning { Offsets }
 import ./vibration
 import ./wood { Profile, Section }
 
-var set = Bars(Note.all.map(bar => shelf.saved_bar(bar)))
+var set = Bars(Note.all.map(bar => shelf.saved_bar(bar)), shelf.saved_pitch() else :a440)
 
 live other_tabs = storage.watch(shelf.key_prefix, on.outside_change: _ = follow_other_tab())
 
@@ -45,9 +45,16 @@ pub fn profile_of(bar: Note) -> Profile { @set.of(bar).profile }
 pub fn offsets_of(bar: Note) -> Offsets { @all_offsets[Int(bar)] }
 
 pub fn put_on_bench(bar: Note) { @set.put_on_bench(bar) }
-pub fn choose_pitch(chosen: Pitch) { @set.choose_pitch(chosen) }
 pub fn begin_stroke(who: Carver) { @set.begin_stroke(who) }
 pub fn end_stroke() { @set.end_stroke() }
+
+// Another tab's choice is taken in first, or it would be heard afterward and replace this one.
+pub fn choose_pitch(chosen: Pitch) {
+  follow_other_pitch()
+  if chosen == @pitch { return }
+  @set.choose_pitch(chosen)
+  shelf.save_pitch(chosen)
+}
 
 // Returns false if nothing was cut.
 pub fn shave(center: Section) -> Bool { change_wood((edit it, _) => it.shave(center)) }
@@ -90,6 +97,7 @@ fn change_wood<R: Owned>(change: fn(edit Bars, Bool) -> R) -> R {
 
 // Returns whether it took in work on the bar that's on the bench.
 fn follow_other_tab() -> Bool {
+  follow_other_pitch()
   var is_bench_changed = false
   for bar in Note.all {
     theirs = shelf.take_news(bar, profile_of(bar)) else continue
@@ -97,4 +105,8 @@ fn follow_other_tab() -> Bool {
   }
 
   is_bench_changed
+}
+
+fn follow_other_pitch() {
+  if shelf.take_new_pitch() is some(theirs) { @set.choose_pitch(theirs) }
 }
