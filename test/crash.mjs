@@ -1,11 +1,13 @@
 #!/usr/bin/env node
-// Kills a real browser, which no page test can do, and looks for the carving when it starts again.
+// Kills a real browser, which no page test can do, and looks for the carving and its pitch
+// when it starts again.
 import assert from "node:assert/strict"
 import { setTimeout as sleep } from "node:timers/promises"
 import { becomesTrue, withTab } from "./support/chromium.mjs"
 import { click } from "./support/workshop.mjs"
 
 const isFinished = () => document.querySelector("#progress").innerText === "8 of 8 in tune"
+const pitch = () => document.querySelector(".pitch [aria-pressed=true]").textContent
 
 await withTab(process.env.SITE, async (tab, crashAndReopen) => {
   await tab.load()
@@ -13,6 +15,7 @@ await withTab(process.env.SITE, async (tab, crashAndReopen) => {
   // Chromium puts a visit's first saves on disk after five seconds, and then waits for a minute.
   await tab.press("c")
   await sleep(6000)
+  await tab.run(click, "443 Hz", 1)
   await tab.press(("c".repeat(90) + "n").repeat(8))
   assert(await becomesTrue(tab, isFinished), "the suggested cuts didn't tune the set")
   await sleep(10_000)
@@ -20,5 +23,6 @@ await withTab(process.env.SITE, async (tab, crashAndReopen) => {
   const reopened = await crashAndReopen()
   await reopened.load()
   assert(await becomesTrue(reopened, isFinished), "the tuned set was lost in the crash")
+  assert.equal(await reopened.run(pitch), "443 Hz", "the pitch was lost in the crash")
   assert.equal(await reopened.run(click, "Undo", 20), 20, "the history was lost in the crash")
 })

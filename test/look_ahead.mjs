@@ -36,6 +36,10 @@ await withTab(process.env.SITE, async tab => {
   await tab.run(stallUntil, "#search", "Put back 7 shavings.")
   assert.equal(await tab.run(thickness), 37)
   assert.deepEqual([await tab.run(click, "Redo"), await tab.run(thickness)], [7, 30])
+
+  // A worker has to be told the pitch too.
+  await tab.run(click, "443 Hz", 1)
+  await tab.run(stallUntil, "#outlook", "Off course: the suggested cuts would stop 264 cents short")
 })
 
 function failFirstWorker() {

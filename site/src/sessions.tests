@@ -6,11 +6,11 @@ import random
 import test_tabs { BrowserTab }
 import ./advice
 import ./helpers { even_bar, shaved_at }
-import ./notes { Note }
+import ./notes { Note, Pitch }
 import ./speaker { Speaker }
 import ./visitor {
-  SilentSpeaker, as_saved, drawn_profile, open_with, point_under, saved_text, store_text,
-  stored_bar,
+  SilentSpeaker, as_saved, chosen_pitch, drawn_profile, open_with, point_under, saved_text,
+  store_pitch, store_text, stored_bar,
 }
 import ./wood { Profile, Section }
 
@@ -34,6 +34,8 @@ type Step =
   | fresh_bar
   | other_bar
   | cut_in_other_tab(is_same_bar: Bool)
+  | choose(Pitch)
+  | choose_in_other_tab(Pitch)
   | reload
 
 // The wood that Undo or Redo leads to, and the shavings in between, unless it's a swap.
@@ -88,6 +90,7 @@ fn ModelBar.put_back(edit self) {
 data Model {
   bars: List<ModelBar>,
   bench: Int = 0,
+  pitch: Pitch = :a440,
   is_pointer_down: Bool = false,
   // Where the drag last cut, until something ends it.
   last_cut: Section? = none,
@@ -119,6 +122,11 @@ fn Model.release(edit self, tab: BrowserTab) {
   @last_cut = none
 }
 
+fn Model.choose(edit self, pitch: Pitch) {
+  if pitch != @pitch { @last_cut = none }
+  @pitch = pitch
+}
+
 fn Model.can_put_back(self) -> Bool {
   @bars[@bench].wood != Note.all[@bench].blank() and not @bars[@bench].earlier.is_empty()
 }
@@ -136,7 +144,7 @@ fn Model.follow(edit self, tab: BrowserTab, step: Step) {
     :release => @release(tab)
     :take_suggestion => {
       tab.press("c")
-      cut = advice.suggested_cut(note.at(:a440), @bars[@bench].wood) else return
+      cut = advice.suggested_cut(note.at(@pitch), @bars[@bench].wood) else return
       expect @bars[@bench].cut(cut)
       @last_cut = none
     }
@@ -173,6 +181,14 @@ fn Model.follow(edit self, tab: BrowserTab, step: Step) {
       if is_same_bar { @last_cut = none }
       store_text(tab, Note.all[which], @bars[which].saved())
     }
+    :choose(pitch) => {
+      tab.press_in("{pitch.hertz} Hz", "enter")
+      @choose(pitch)
+    }
+    :choose_in_other_tab(pitch) => {
+      store_pitch(tab, "{pitch.hertz}")
+      @choose(pitch)
+    }
     :reload => {
       tab.reload()
       @release(tab)
@@ -191,6 +207,9 @@ const interruptions: List<Step> = [
   :other_bar,
   :cut_in_other_tab(true),
   :cut_in_other_tab(false),
+  :choose(:a440),
+  :choose(:a442),
+  :choose_in_other_tab(:a443),
   :reload,
 ]
 
@@ -230,7 +249,7 @@ fn compare_visit(steps: [Step]) {
 fn take_and_compare(edit model: Model, tab: BrowserTab, step: Step) {
   model.follow(tab, step)
   bar = model.bars[model.bench]
-  expect drawn_profile(tab) == bar.wood
+  expect drawn_profile(tab) == bar.wood and chosen_pitch(tab) == "{model.pitch.hertz} Hz"
   expect tab.is_disabled("Undo") == bar.earlier.is_empty()
   expect tab.is_disabled("Redo") == bar.later.is_empty()
   expect tab.is_enabled("Put back a shaving") == model.can_put_back()
