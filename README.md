@@ -26,7 +26,7 @@ The keys for carving are listed at the foot of the page.
 2. Undo and Redo bring back exactly the wood that the bar had, step by step, whether or not there was a reload in between.
 3. The suggested cut is the single shaving that most reduces the tuning error, and none is offered if none helps.
 4. Nothing that's wrong with a saved history costs a bar its wood, or takes it below the safe minimum.
-5. The outlook is true of the wood that's shown. If it says 77 cuts, exactly 77 suggested cuts tune the bar, and if it says off course, they stop where it says.
+5. The outlook is true of the wood and the pitch that are shown. If it says 77 cuts, exactly 77 suggested cuts tune the bar, and if it says off course, they stop where it says.
 6. Back on course stops at the latest wood in the history that's on course, or changes nothing.
 7. Going back only ever gives wood that the bar really had, and Redo leads exactly to the wood that was left.
 8. Choosing a concert pitch never changes any bar's wood or history, and at 440 every goal is just what it was before there was a choice.
@@ -37,14 +37,14 @@ In more detail:
 - **A bar is in tune** when its main note is within 10 cents of its goal, and its overtones are within 25 and 40 cents of 4 and 10 times that main note. The **tuning error** is the root of the summed squares of the whole cents by which they overstep those limits. Of two equally good cuts, the left one is suggested.
 - **There's one concert pitch for the whole set.** A bar's goal is its note at A = 440, times that pitch, divided by 440. The needles, the tuning error, the count of bars in tune, the suggested cut and Hear the goal follow a change at once, and the outlook and the marks are worked out again. A bar still sounds at the pitches that its wood gives, though the tube under it follows the goal.
 - **A change of pitch** isn't a step to undo. It ends any stroke under way, calls Back on course off, and clears what that found, but a tune keeps playing. Choosing the pitch that's already chosen does nothing.
-- **The pitch is saved in the browser,** and a change in another tab acts as one in this tab. The page opens at 440 unless one of the three is saved, but an open tab keeps its pitch if the save is damaged or removed. A pitch that can't be saved holds, with no notice, until a reload or until another tab saves a choice.
+- **The pitch is saved in the browser,** and a change in another tab acts as one in this tab. The page opens at 440 unless one of the three is saved, but an open tab keeps its pitch if the save is damaged or removed. A pitch that can't be saved holds, with no notice, until a reload or until another tab saves a different one. A tab that only learns of a new pitch as a cut is asked for shows it and takes no cut, while Undo and Redo go ahead.
 - **A fraction of a cent isn't a help.** Cuts are ranked by whole cents.
 - **The suggestion looks one shaving ahead,** and it and the apprentice carry on even off course.
 - **A bar is on course** if it's in tune, or if taking every suggested cut would tune it. Off course needn't mean ruined, since a clever hand may still tune it.
 - **The outlook** of an untuned bar on the bench gives the cuts to go, or the tuning error at which they'd stop. It reads "Looking ahead…" for up to three seconds after a change, but a known outlook follows a suggested cut at once. Off-course bars are marked in the set, which may take longer. Carving, playing and tunes never wait for either.
 - **Undo takes back a stroke:** a click, a whole drag, the apprentice's turn, or a swap for a fresh bar, which asks nothing first. Each bar has its own history, with no limit in a lone tab that stays open. A stroke stops by itself when the bar comes into tune.
 - **Put back a shaving,** or Z, takes back just the latest shaving. That splits its stroke for good: what's left is a step to undo, and the shaving is one to redo. It's disabled on an uncarved bar, or with nothing to undo.
-- **Back on course,** or M, works while the outlook is off course. It looks back through the history, shaving by shaving, showing its progress and leaving the wood alone. The strokes that it passes become Redo steps, and one that it stops inside is split in two. Pressing it again, changing bars, or a change to that bar's wood or history from any tab calls it off. A refused cut isn't a change, and holding M is one press. What it did or didn't find is shown until the next such change.
+- **Back on course,** or M, works while the outlook is off course. It looks back through the history, shaving by shaving, showing its progress and leaving the wood alone. The strokes that it passes become Redo steps, and one that it stops inside is split in two. Pressing it again, changing bars or the pitch, or a change to that bar's wood or history from any tab calls it off. A refused cut isn't a change, and holding M is one press. What it did or didn't find is shown until the next such change.
 - **Both of those end any stroke under way,** as Undo does. While one is disabled, its key does nothing.
 - **Each bar is saved in the browser with its history:** its nearest 300 Undo steps and its nearest 300 Redo steps, each with its shavings. After a reload or in a new tab, a stroke that was under way has ended, and is one step. If there's room for the wood but not its history, the wood is saved alone, with no notice, and the history is tried again with the next change. Wood is never paired with other wood's history, and no bar's saved history is dropped to make room for another bar.
 - **A tab takes in another tab's work on a bar,** with that bar's saved history in place of its own, so Undo takes back the latest stroke, whichever tab made it. That includes work that left the wood as it was, such as a cut and its Undo. Any stroke on that bar ends, and the other seven are left alone. A tab that only learns of the work as Undo, Redo, Put back a shaving or Back on course is pressed, or while it's looking back, shows it and does no more.
@@ -61,18 +61,20 @@ In more detail:
 - After a stroke of any length, or a swap for a fresh bar, undo brings back exactly the earlier wood and the earlier history. Redo exactly reverses undo.
 - Apart from undo itself, putting back shavings and taking in another tab's work, the page changes wood only in such steps. Work on one bar leaves the other seven and their histories alone, and no shaving is taken once a stroke has ended.
 - Each shaving or swap adds the wood from before it to the history, and keeps all that was there. Putting back any number of those shavings gives just the wood from that many ago, with the earlier wood still behind it. Redoing the steps that this makes gives exactly the wood that was left, with the same steps still to redo. In every history, a stroke's shavings add up to it.
-- An outlook is given only for the bar and the wood that it's true of. If it's on course, just that many suggested cuts follow and leave the bar in tune, and the count is zero just when it's in tune already. If it's off course, they stop out of tune, at the error that it gives. Working one out always ends, and never panics.
-- Back on course begins only on wood that's off course. It changes the wood and history only to go back to wood that's on course, and all the wood that it passed is off course. It says that it found nothing only if all the wood in the history is off course. It's never still looking after a change of bars, or of that bar's wood or history in this tab's record.
+- Choosing a pitch leaves all eight bars' wood and histories as they were. A new one ends any stroke and any search, and the same one changes nothing. No work on the wood changes the pitch. At 440, each goal is exactly its bar's note.
+- A saved pitch reads back as itself, and only 440, 442 and 443 are read as one.
+- An outlook is given only for the bar, the pitch and the wood that it's true of. If it's on course, just that many suggested cuts follow and leave the bar in tune, and the count is zero just when it's in tune already. If it's off course, they stop out of tune, at the error that it gives. Working one out always ends, and never panics.
+- Back on course begins only on wood that's off course. It changes the wood and history only to go back to wood that's on course, and all the wood that it passed is off course. It says that it found nothing only if all the wood in the history is off course. It's never still looking after a change of bars or pitch, or of that bar's wood or history in this tab's record.
 - A save holds a bar's wood and just its nearest 300 steps each way, with their shavings, and its text reads back as it was written. A bar that's opened from it has no stroke under way, and any 300 presses of Undo, Redo and Put back a shaving give it the same wood as they would have given the bar that was saved.
 - Taking in another tab's save gives that bar its wood and history, ends any stroke on it, and leaves the other seven alone. A save changes nothing just when it has the same wood, with no history or with the one that this tab would save.
-- The function that saves wood writes only to the part of the browser's storage that Stet brings back after a crash. That it's called after each change is only tested.
+- The functions that save wood and the pitch write only to the part of the browser's storage that Stet brings back after a crash, and the pitch goes only under its own key. That they're called after each change is only tested.
 - No shaving leaves a smaller tuning error than the suggested one, each one to its left leaves a larger one, and there's no suggestion just when no shaving lowers the error. None is offered for a bar that's in tune, or where the wood is at the minimum. Working out the tones and the suggestion always ends, and never panics.
 - Given the whole cents by which each tone is off, the cuts are ranked by the sum of squares that's given above, and the error in cents is its root, rounded up. Both are zero just when all three tones are within their limits.
 
 ### Where the proofs stop
 
 - The suggestion is the best one by the tones that the page works out. Nothing proves that those are the right tones.
-- The outlook's claims are about the wood that's passed to it. That the page passes the wood that it draws, and keeps a search going to its end, is only tested.
+- The outlook's claims are about the wood and the pitch that are passed to it. That the page passes those that it shows, and keeps a search going to its end, is only tested.
 - The rules of undo are proved of every method of `Bars`, the one record that holds the page's wood, and the compiler stops a handler from calling `Bars.new`. That doesn't say that a gesture calls the right method. Nor would it stop new code from putting back an old copy of the record, or from going around the methods inside bars.stet.
 - Nothing in shelf.stet is proved but where it writes. So choosing which saves to write, and which to take in, is only tested.
 
@@ -84,15 +86,16 @@ In more detail:
 ## What's only tested
 
 - The tones that the error is measured from. They're compared with the textbook's for an even bar, and to within 3 cents with an exact solution for generated carvings and for jagged wood of any allowed thickness. Turning them into cents is tested on examples.
-- Taking every suggested cut tunes each of the eight fresh bars. So an uncarved bar that's off the bench goes unmarked without being looked at.
-- The gestures, and where a stroke ends. A drag also ends if a second button is pressed (test/buttons.mjs) or the window loses the focus, though the apprentice carries on. sessions.tests shuffles clicks, drags, keys, reloads and another tab's cuts, and compares what's drawn, saved and undone with a plain model.
+- Taking every suggested cut tunes each of the eight fresh bars, at each of the three pitches. So an uncarved bar that's off the bench goes unmarked without being looked at.
+- The goals at 442 and 443, for all eight bars, and that the figures and sounds follow the pitch (pitch.tests). saved_pitch.tests tries reloads, two tabs, bad saves and a full storage.
+- The gestures, and where a stroke ends. A drag also ends if a second button is pressed (test/buttons.mjs) or the window loses the focus, though the apprentice carries on. sessions.tests shuffles clicks, drags, keys, pitches, reloads and another tab's cuts, and compares what's drawn, saved and undone with a plain model.
 - Saving, including two tabs that carve at once, a tab that has missed another's save, and a full storage. saving.tests also delays and damages the saves. test/storage.mjs fills Chromium's own storage, so that wood is saved alone.
 - That a bad history costs no wood. saves.tests cuts a history short, and spoils it, at every character, and history.tests does the like to an open page.
 - That Undo, Redo, Put back a shaving and Back on course stop at another tab's work that they've only just learned of.
 - Where a stroke is split. carving.tests compares generated histories with a model that keeps every wood.
 - What the page says of the outlook and of Back on course, the marks in the set, and when the two buttons are disabled. The three seconds are tested on a simulated clock. By hand, on the built page, an outlook took 0.3 to 0.7 seconds, and Back on course took 2.4 seconds to put back 37 shavings. test/look_ahead.mjs checks that real workers do that work while the page stays free, and that one which fails to load is replaced.
 - Long histories on the built page. test/long_history.mjs undoes 305 steps, or 300 after a reload, and test/storage.mjs fails if a shaving takes three times as long with all eight histories full, even of strokes of 420 shavings.
-- A crash. test/crash.mjs kills Chromium ten seconds after a set is tuned, and finds it tuned on the next start, with steps to undo.
+- A crash. test/crash.mjs kills Chromium ten seconds after a set is tuned, and finds it tuned on the next start, at its pitch and with steps to undo.
 - The keys, the figures and drawings, the tunes, and which tones are sent to the speaker. test/layouts.mjs and test/every_key.mjs send the keys of other layouts, and phone.tests measures a phone's first screen.
 - The sound itself. test/sound.mjs records the built page in Chromium, and checks that a bar can be heard at the three pitches shown, that a rough one clunks and a tuned one rings, that a shaving can be heard, that a visit's first sound is as loud as later ones, and that a chord of all eight, rough or tuned, doesn't clip. It can't tell whether they sound good. test/touch.mjs checks that a finger's first tap starts the sound.
 
@@ -104,11 +107,11 @@ It's in site/src, with the tests and styles beside the files that they're for.
 |-|-|
 | wood, strokes, carving, bars, saves, advice, course | The rules, and their claims |
 | vibration, tuning, timbre | From thickness to tones, error and sound |
-| notes, tunes, drawing | The eight bars, the scores, and a bar's outline |
+| notes, tunes, drawing | The eight bars and their goals, the scores, and a bar's outline |
 | workshop, scraper, mallet, controls | The state, and what changes it |
 | lookout | The outlook and Back on course's search, worked out in workers |
 | shelf | The saves in the browser's storage |
 | app, bench, flex, tones, tools, marimba, player, guide | The views |
 | speaker | Web Audio, behind a port |
 
-The page uses Stet's look, icons and widgets/shortcuts. The keys that play notes are handled directly, since they mustn't repeat when they're held. It leaves out extra/undo, which forgets its oldest steps and keeps its history private, because exact undo is a rule that's proved here. What Back on course says isn't in widgets/toasts, because it takes the place of the progress, has to go when the wood changes, and would cover the buttons on a phone. The three rows of tones aren't an extra/data_table, because they're charts that have to line up under the bar.
+The page uses Stet's look, icons and widgets/shortcuts. The keys that play notes are handled directly, since they mustn't repeat when they're held. Concert pitch is the look's segmented buttons, since radio buttons would need the arrow keys that move the scraper, and a select would take the keys that carve. The page leaves out extra/undo, which forgets its oldest steps and keeps its history private, because exact undo is a rule that's proved here. What Back on course says isn't in widgets/toasts, because it takes the place of the progress, has to go when the wood changes, and would cover the buttons on a phone. The three rows of tones aren't an extra/data_table, because they're charts that have to line up under the bar.
