@@ -23,12 +23,12 @@ The keys for carving are listed at the foot of the page.
 ## The rules
 
 1. Thickness is kept in whole shavings of 0.25 mm, in 29 sections along each bar, and never drops below 30 shavings.
-2. Undo and Redo bring back exactly the wood that the bar had, step by step, whether or not there was a reload in between.
+2. Undo and Redo bring back exactly the wood that the bar had, step by step. A reload keeps the nearest 300 steps each way, if there's room to save them.
 3. The suggested cut is the single shaving that most reduces the tuning error, and none is offered if none helps.
 4. Nothing that's wrong with a saved history costs a bar its wood, or takes it below the safe minimum.
 5. The outlook is true of the wood and the pitch that are shown. If it says 77 cuts, exactly 77 suggested cuts tune the bar, and if it says off course, they stop where it says.
 6. Back on course stops at the latest wood in the history that's on course, or changes nothing.
-7. Going back only ever gives wood that the bar really had, and Redo leads exactly to the wood that was left.
+7. Going back only ever gives wood that the bar really had, and Redo leads exactly to the wood that was left. A new cut or a fresh bar discards the steps to redo.
 8. Choosing a concert pitch never changes any bar's wood or history, and at 440 every goal is just what it was before there was a choice.
 
 In more detail:
@@ -57,26 +57,49 @@ In more detail:
 
 ## What's proved
 
+**The wood**
+
 - Every thickness is a whole number from 30 to 100. A shaving takes one layer from just the sections that are given above, and leaves the rest as they were.
-- After a stroke of any length, or a swap for a fresh bar, undo brings back exactly the earlier wood and the earlier history. Redo exactly reverses undo.
-- Apart from undo itself, putting back shavings and taking in another tab's work, the page changes wood only in such steps. Work on one bar leaves the other seven and their histories alone, and no shaving is taken once a stroke has ended.
-- Each shaving or swap adds the wood from before it to the history, and keeps all that was there. Putting back any number of those shavings gives just the wood from that many ago, with the earlier wood still behind it. Redoing the steps that this makes gives exactly the wood that was left, with the same steps still to redo. In every history, a stroke's shavings add up to it.
-- Choosing a pitch leaves all eight bars' wood and histories as they were. A new one ends any stroke and any search, and the same one changes nothing. No work on the wood changes the pitch. At 440, each goal is exactly its bar's note.
-- A saved pitch reads back as itself, and only 440, 442 and 443 are read as one.
-- An outlook is given only for the bar, the pitch and the wood that it's true of. If it's on course, just that many suggested cuts follow and leave the bar in tune, and the count is zero just when it's in tune already. If it's off course, they stop out of tune, at the error that it gives. Working one out always ends, and never panics.
-- Back on course begins only on wood that's off course. It changes the wood and history only to go back to wood that's on course, and all the wood that it passed is off course. It says that it found nothing only if all the wood in the history is off course. It's never still looking after a change of bars or pitch, or of that bar's wood or history in this tab's record.
-- A save holds a bar's wood and just its nearest 300 steps each way, with their shavings, and its text reads back as it was written. A bar that's opened from it has no stroke under way, and any 300 presses of Undo, Redo and Put back a shaving give it the same wood as they would have given the bar that was saved.
-- Taking in another tab's save gives that bar its wood and history, ends any stroke on it, and leaves the other seven alone. A save changes nothing just when it has the same wood, with no history or with the one that this tab would save.
-- The functions that save wood and the pitch write only to the part of the browser's storage that Stet brings back after a crash, and the pitch goes only under its own key. That they're called after each change is only tested.
-- No shaving leaves a smaller tuning error than the suggested one, each one to its left leaves a larger one, and there's no suggestion just when no shaving lowers the error. None is offered for a bar that's in tune, or where the wood is at the minimum. Working out the tones and the suggestion always ends, and never panics.
-- Given the whole cents by which each tone is off, the cuts are ranked by the sum of squares that's given above, and the error in cents is its root, rounded up. Both are zero just when all three tones are within their limits.
+- Work on one bar leaves the other seven and their histories alone. No shaving is taken once a stroke has ended.
+
+**Going back**
+
+- After a stroke of any length, or a swap for a fresh bar, Undo brings back exactly the earlier wood and the earlier steps to undo. Redo exactly reverses Undo.
+- Every change to the wood can be undone in that way, apart from going back and taking in another tab's work. A new shaving or swap keeps all the steps to undo, but discards those to redo.
+- Putting back any number of shavings gives just the wood from that many ago, and keeps the history behind it. Redo then leads exactly to the wood that was left, with the same steps still to redo. A swap counts as one shaving.
+- A stroke's recorded shavings always add up to that stroke.
+
+**The suggested cut and the outlook**
+
+- Cuts are ranked by the sum of squares that's given above. The tuning error that's shown is its root, rounded up, so two cuts that show the same error may not be tied. It's zero just when all three tones are within their limits.
+- The suggested cut is the best of all 29, and the leftmost if there's a tie. One is offered if, and only if, some shaving helps. So there's none for a bar that's in tune, or where the wood is at the minimum.
+- An outlook is given only for the bar, the pitch and the wood that it's true of. On course, exactly that many suggested cuts tune the bar, and the count is zero only if it's in tune already. Off course, the cuts stop out of tune, at the error that's given.
+- Working out the tones, the suggestion and the outlook always ends, and never panics.
+
+**Back on course**
+
+- It starts only on wood that's off course. It goes back to the latest earlier wood that's on course, or else changes nothing.
+- It says that it found nothing only if all the earlier wood in the history is off course. It doesn't look at the steps to redo.
+- It stops looking when this tab changes bars, or when the pitch or that bar's wood or history changes in this tab.
+
+**The concert pitch**
+
+- Choosing a pitch leaves all eight bars' wood and histories as they were. A new pitch ends any stroke and calls Back on course off, and the same pitch changes nothing.
+- No work on the wood changes the pitch. At 440, each goal is exactly its bar's note.
+
+**Saves**
+
+- The text that's made for a bar's save holds its wood and its nearest 300 steps each way, with their shavings, and reads back exactly. A pitch's text reads back too, and only 440, 442 and 443 are read as a pitch.
+- A bar that's opened from that text has no stroke under way. Any 300 presses of Undo, Redo and Put back a shaving give the same wood as they would have without the reload.
+- Taking in another tab's save replaces that bar's wood and history, ends any stroke on it, and leaves the other seven alone. The save is passed over only if it has the same wood, and either no history or the one that this tab would save.
+- Saves go only to the part of the browser's storage that Stet restores after a crash, and the pitch goes only under its own key.
 
 ### Where the proofs stop
 
-- The suggestion is the best one by the tones that the page works out. Nothing proves that those are the right tones.
-- The outlook's claims are about the wood and the pitch that are passed to it. That the page passes those that it shows, and keeps a search going to its end, is only tested.
-- The rules of undo are proved of every method of `Bars`, the one record that holds the page's wood, and the compiler stops a handler from calling `Bars.new`. That doesn't say that a gesture calls the right method. Nor would it stop new code from putting back an old copy of the record, or from going around the methods inside bars.stet.
-- Nothing in shelf.stet is proved but where it writes. So choosing which saves to write, and which to take in, is only tested.
+- **The tones aren't proved right.** "In tune", the suggestion, the outlook and Back on course all go by the tones that the page works out, which are only tested.
+- **The proofs are about the rules, and not the screen.** It's only tested that each gesture calls the right rule, with the wood and the pitch that are shown, that the page shows the answer, and that a search is kept going to its end.
+- **It isn't proved that your work gets saved, or comes back.** When to save, what to leave out if the storage is full, and when to take in another tab's save are only tested. After a crash, the page may show older wood for a moment, and changing a bar in that moment loses its newer work. REVIEWS.md has that bug.
+- **New code could go around the rules of undo.** They're proved of every method of `Bars`, the one record that holds the page's wood, and the compiler stops a handler from calling `Bars.new`. That wouldn't stop code from putting back an old copy of the record, or from bypassing the methods inside bars.stet.
 
 ## What's checked at run time
 
