@@ -9,7 +9,7 @@ import { click } from "./support/workshop.mjs"
 const isFinished = () => document.querySelector("#progress").innerText === "8 of 8 in tune"
 const pitch = () => document.querySelector(".pitch [aria-pressed=true]").textContent
 
-await withTab(process.env.SITE, async (tab, crashAndReopen) => {
+await withTab(process.env.SITE, async (tab, { crash }) => {
   await tab.load()
 
   // Chromium puts a visit's first saves on disk after five seconds, and then waits for a minute.
@@ -20,7 +20,8 @@ await withTab(process.env.SITE, async (tab, crashAndReopen) => {
   assert(await becomesTrue(tab, isFinished), "the suggested cuts didn't tune the set")
   await sleep(10_000)
 
-  const reopened = await crashAndReopen()
+  const reopen = await crash()
+  const reopened = await reopen()
   await reopened.load()
   assert(await becomesTrue(reopened, isFinished), "the tuned set was lost in the crash")
   assert.equal(await reopened.run(pitch), "443 Hz", "the pitch was lost in the crash")

@@ -1,7 +1,7 @@
 // Serves the built site on the loopback address, and drives it in a headless Chromium.
 import { spawn } from "node:child_process"
 import { once } from "node:events"
-import { mkdtemp, readFile, rm } from "node:fs/promises"
+import { cp, mkdtemp, readFile, rm } from "node:fs/promises"
 import { createServer } from "node:http"
 import { tmpdir } from "node:os"
 import { extname, join } from "node:path"
@@ -43,6 +43,16 @@ function connect(browser) {
   })
 }
 
+function onceAtFirstSight(code, args) {
+  if (sessionStorage.wasSeen) return
+  new MutationObserver((_, observer) => {
+    if (!document.querySelector("main")) return
+    observer.disconnect()
+    sessionStorage.wasSeen = true
+    code(...args)
+  }).observe(document, { childList: true, subtree: true })
+}
+
 async function openTab(browser, url) {
   const sendToBrowser = connect(browser)
   const { targetId } = await sendToBrowser("Target.createTarget", { url: "about:blank" })
@@ -60,9 +70,15 @@ async function openTab(browser, url) {
   }
 
   return {
+    send,
     run,
-    runBeforeEachLoad: code =>
-      send("Page.addScriptToEvaluateOnNewDocument", { source: `(${code})()` }),
+    runBeforeEachLoad: (code, ...args) => send("Page.addScriptToEvaluateOnNewDocument", {
+      source: `(${code})(...${JSON.stringify(args)})`,
+    }),
+    // Runs a function in the first moment that the page shows, the next time that it loads.
+    runAtFirstSight: (code, ...args) => send("Page.addScriptToEvaluateOnNewDocument", {
+      source: `(${onceAtFirstSight})(${code}, ${JSON.stringify(args)})`,
+    }),
     async load() {
       await send("Page.navigate", { url })
       await run(async () => {
@@ -128,25 +144,36 @@ function startBrowser(profile) {
   }
 }
 
-// `use` is given a tab, and a function that kills the browser and opens a tab in it again.
+const copy = (from, to) => cp(from, to, { recursive: true, verbatimSymlinks: true })
+const remove = folder => rm(folder, { recursive: true, force: true, maxRetries: 10 })
+
+// `use` is given a tab, and `crash`, which kills the browser. That gives a function that opens a tab
+// in the browser as the crash left it, each time that it's called.
 export async function withTab(site, use) {
   const server = await serve(site)
   const url = `http://127.0.0.1:${server.address().port}/`
-  const profile = await mkdtemp(join(tmpdir(), "marimba-"))
+  const folder = await mkdtemp(join(tmpdir(), "marimba-"))
+  const [profile, wreck] = [join(folder, "profile"), join(folder, "wreck")]
   let browser = startBrowser(profile)
 
-  async function crashAndReopen() {
+  async function crash() {
     await browser.kill()
-    browser = startBrowser(profile)
-    return openTab(browser.child, url)
+    await copy(profile, wreck)
+    return async () => {
+      await browser.kill()
+      await remove(profile)
+      await copy(wreck, profile)
+      browser = startBrowser(profile)
+      return openTab(browser.child, url)
+    }
   }
 
   try {
-    await use(await openTab(browser.child, url), crashAndReopen)
+    await use(await openTab(browser.child, url), { crash })
   } finally {
     await browser.kill()
     server.close()
-    await rm(profile, { recursive: true, force: true, maxRetries: 10 })
+    await remove(folder)
   }
 }
 

@@ -11,3 +11,5 @@ export async function click(label, most = 1000) {
   }
   return count
 }
+
+export const says = (selector, words) => document.querySelector(selector).textContent === words
