@@ -47,10 +47,12 @@ In more detail:
 - **Back on course,** or M, works while the outlook is off course. It looks back through the history, shaving by shaving, showing its progress and leaving the wood alone. The strokes that it passes become Redo steps, and one that it stops inside is split in two. Pressing it again, changing bars or the pitch, or a change to that bar's wood or history from any tab calls it off. A refused cut isn't a change, and holding M is one press. What it did or didn't find is shown until the next such change.
 - **Both of those end any stroke under way,** as Undo does. While one is disabled, its key does nothing.
 - **Each bar is saved in the browser with its history:** its nearest 300 Undo steps and its nearest 300 Redo steps, each with its shavings. After a reload or in a new tab, a stroke that was under way has ended, and is one step. If there's room for the wood but not its history, the wood is saved alone, with no notice, and the history is tried again with the next change. Wood is never paired with other wood's history, and no bar's saved history is dropped to make room for another bar.
+- **After a crash, saved work comes back, whatever is pressed.** The page may open on older wood, so it saves nothing until the browser has looked for newer saves, which usually takes under a second. A change in that moment shows at once. It's dropped if a newer save of that bar or of the pitch turns up, or if the page is closed first, and otherwise it's saved.
+- **That wait has a limit of ten seconds.** If the browser hasn't answered by then, or refuses, the page saves what it shows, and a change can then replace work that hasn't come back.
 - **A tab takes in another tab's work on a bar,** with that bar's saved history in place of its own, so Undo takes back the latest stroke, whichever tab made it. That includes work that left the wood as it was, such as a cut and its Undo. Any stroke on that bar ends, and the other seven are left alone. A tab that only learns of the work as Undo, Redo, Put back a shaving or Back on course is pressed, or while it's looking back, shows it and does no more.
 - **Saved wood that breaks rule 1 is ignored.** If the wood is good, but any of its history is unreadable, breaks rule 1 or has shavings that don't add up to their stroke, the bar opens with that wood and no history. A tab that's open keeps its wood and history if their save is damaged or removed, and saves them again with the next change.
 - **Saves from earlier versions** open with their wood and any history that they have. Their strokes come back whole, each counting as one shaving. A set that was saved under one key is read, whole or not at all, for the bars that have no save of their own.
-- **Saving has two limits.** If two tabs change one bar within milliseconds, one loses its change. Wood that couldn't be saved gives way if another tab carves that bar.
+- **Saving has two more limits.** If two tabs change one bar within milliseconds, one loses its change. Wood that couldn't be saved gives way if another tab carves that bar.
 - **A key that types a character which isn't on a US keyboard** acts as the US key in its place. Any other goes by what it types, and the top row's digits also play by their places. One press never does two things.
 - **On a phone** of 390 by 720, the first screen has the bar, its three needles, the outlook, Undo, Take the suggested cut and Back on course. The bar doesn't move as the outlook changes. The words of advice come below those buttons, and each chart's figure stands above its columns.
 - **The bar is an ideal thin beam,** with no shear or twisting, so don't cut real wood from these numbers. The pitches and shapes are computed, while how loud and long each tone rings is a design choice. The picture exaggerates thickness and motion.
@@ -92,13 +94,13 @@ In more detail:
 - The text that's made for a bar's save holds its wood and its nearest 300 steps each way, with their shavings, and reads back exactly. A pitch's text reads back too, and only 440, 442 and 443 are read as a pitch.
 - A bar that's opened from that text has no stroke under way. Any 300 presses of Undo, Redo and Put back a shaving give the same wood as they would have without the reload.
 - Taking in another tab's save replaces that bar's wood and history, ends any stroke on it, and leaves the other seven alone. The save is passed over only if it has the same wood, and either no history or the one that this tab would save.
-- Saves go only to the part of the browser's storage that Stet restores after a crash, and the pitch goes only under its own key.
+- Saves go only to the part of the browser's storage that Stet restores after a crash, and the pitch goes only under its own key. Nothing is saved while the page is waiting for that.
 
 ### Where the proofs stop
 
 - **The tones aren't proved right.** "In tune", the suggestion, the outlook and Back on course all go by the tones that the page works out, which are only tested.
 - **The proofs are about the rules, and not the screen.** It's only tested that each gesture calls the right rule, with the wood and the pitch that are shown, that the page shows the answer, and that a search is kept going to its end.
-- **It isn't proved that your work gets saved, or comes back.** When to save, what to leave out if the storage is full, and when to take in another tab's save are only tested. After a crash, the page may show older wood for a moment, and changing a bar in that moment loses its newer work. REVIEWS.md has that bug.
+- **It isn't proved that your work gets saved, or comes back.** When to save, what to leave out if the storage is full, and when to take in another tab's save are only tested. So is the end of the wait after a crash, which relies on Stet answering for a stored file only once it has put the saves back. Its guides don't promise that.
 - **New code could go around the rules of undo.** They're proved of every method of `Bars`, the one record that holds the page's wood, and the compiler stops a handler from calling `Bars.new`. That wouldn't stop code from putting back an old copy of the record, or from bypassing the methods inside bars.stet.
 
 ## What's checked at run time
@@ -118,7 +120,7 @@ In more detail:
 - Where a stroke is split. carving.tests compares generated histories with a model that keeps every wood.
 - What the page says of the outlook and of Back on course, the marks in the set, and when the two buttons are disabled. The three seconds are tested on a simulated clock. By hand, on the built page, an outlook took 0.3 to 0.7 seconds, and Back on course took 2.4 seconds to put back 37 shavings. test/look_ahead.mjs checks that real workers do that work while the page stays free, and that one which fails to load is replaced.
 - Long histories on the built page. test/long_history.mjs undoes 305 steps, or 300 after a reload, and test/storage.mjs fails if a shaving takes three times as long with all eight histories full, even of strokes of 420 shavings.
-- A crash. test/crash.mjs kills Chromium ten seconds after a set is tuned, and finds it tuned on the next start, at its pitch and with steps to undo.
+- A crash. test/crash.mjs kills Chromium ten seconds after a set is tuned, and finds it tuned on the next start, at its pitch and with steps to undo. test/key_after_crash.mjs presses a key in that start's first moment. test/early_changes.mjs makes eight kinds of early change with a slow disk, and also cuts early with no crash, with a disk that never answers and with storage refused.
 - The keys, the figures and drawings, the tunes, and which tones are sent to the speaker. test/layouts.mjs and test/every_key.mjs send the keys of other layouts, and phone.tests measures a phone's first screen.
 - The sound itself. test/sound.mjs records the built page in Chromium, and checks that a bar can be heard at the three pitches shown, that a rough one clunks and a tuned one rings, that a shaving can be heard, that a visit's first sound is as loud as later ones, and that a chord of all eight, rough or tuned, doesn't clip. It can't tell whether they sound good. test/touch.mjs checks that a finger's first tap starts the sound.
 

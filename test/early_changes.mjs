@@ -1,10 +1,11 @@
 #!/usr/bin/env node
 // No change, however early, costs work that was saved before a crash. This makes each kind of
 // change to each kind of bar that a crash can leave, while a slow disk keeps the saves from coming
-// back.
+// back. It also checks that an ordinary visit doesn't pay for that.
 import assert from "node:assert/strict"
 import { setTimeout as sleep } from "node:timers/promises"
 import { withTab } from "./support/chromium.mjs"
+import { click, thickness } from "./support/workshop.mjs"
 
 // This runs in the page. It does each list of deeds to one bar, from the lowest up.
 async function workOnBars(lists) {
@@ -99,4 +100,39 @@ await withTab(process.env.SITE, async (first, { crash }) => {
     assert.deepEqual([...new Set(lost)].sort(), [], `wood was lost after ${JSON.stringify(deeds)}`)
     assert(pitches.includes(await tab.run(pitch)), "the pitch was lost")
   }
+})
+
+function refuseStorage() {
+  for (const name of ["localStorage", "indexedDB"]) {
+    const get = () => { throw new DOMException("Access is denied", "SecurityError") }
+    Object.defineProperty(window, name, { get })
+  }
+}
+
+async function cutAndMeasure() {
+  const main = document.querySelector("main")
+  main.dispatchEvent(new KeyboardEvent("keydown", { key: "x", bubbles: true }))
+  await new Promise(requestAnimationFrame)
+  window.firstThickness = parseInt(main.querySelector("#thickness").textContent)
+}
+
+// With no crash, an early cut shows at once, and it's saved if anything can be. The second disk
+// doesn't answer until long after the page has stopped waiting.
+for (const [setUp, isSaved] of [[() => {}, true], [slowDisk, true], [refuseStorage, false]]) {
+  await withTab(process.env.SITE, async tab => {
+    await tab.runBeforeEachLoad(setUp, 3_600_000)
+    await tab.runAtFirstSight(cutAndMeasure)
+    await tab.load()
+    await tab.run(() => new Promise(requestAnimationFrame))
+    assert.deepEqual([await tab.run(() => firstThickness), await tab.run(thickness)], [97, 97])
+    assert.equal(await tab.run(() => !document.querySelector(".unsaved")), isSaved)
+    if (isSaved) assert.equal((await tab.run(savedWoods)).length, 2, "an early cut wasn't saved")
+  })
+}
+
+await withTab(process.env.SITE, async tab => {
+  await tab.runAtFirstSight(click, "442 Hz", 1)
+  await tab.load()
+  await tab.load()
+  assert.equal(await tab.run(pitch), "442 Hz", "an early choice of pitch wasn't saved")
 })

@@ -29,7 +29,7 @@ view Page() {
     <header class="masthead">
       <h1>"Carve a Marimba"</h1>
       <p>"Eight rough bars that clunk. Shave their undersides until they sing."</p>
-      <strong id="progress" role="status">
+      <strong id="progress" role="status" aria-busy={shelf.is_recovering}>
         "{workshop.tuned_count} of {Note.all.size} in tune"
       </strong>
     </header>

@@ -26,6 +26,20 @@ var last_seen = Note.all.map(bar => seen_in(stored_text(bar)))
 // Whether the latest save left some wood unsaved.
 pub var has_failed = false
 
+// After a crash, the page opens on older saves, and Stet puts the newer ones back a moment later.
+// It leaves out any that has been written meanwhile, so nothing is saved until this is false.
+pub var is_recovering = true
+
+const longest_recovery = 10s
+
+// Stet doesn't say when there's nothing to put back, but it answers for a file only once it has
+// looked. test/early_changes.mjs fails if that changes.
+pub fn wait_for_recovery() {
+  await race(() => { _ = await Storage.get_file(key_prefix) }, () => await sleep(longest_recovery))
+}
+
+pub fn end_recovery() { @is_recovering = false }
+
 pub fn saved_bar(bar: Note) -> SavedBar {
   @last_seen[Int(bar)].saved else SavedBar(@earlier_set.bars.get(bar.label) else bar.blank())
 }
@@ -38,6 +52,9 @@ pub fn take_news(bar: Note, own_wood: Profile) -> SavedBar? {
   earlier = replace(edit @last_seen[Int(bar)], seen_in(text))
   found = try @last_seen[Int(bar)].saved
 
+  // An early change may have been made on top of a history that's out of date, and so gives way.
+  if @is_recovering { return found }
+
   // Wood that couldn't be saved doesn't give way to older wood whose history alone has changed.
   if found.profile == earlier.saved?.profile and found.profile != own_wood { return none }
   found
@@ -48,7 +65,9 @@ pub fn take_news(bar: Note, own_wood: Profile) -> SavedBar? {
 pub fn save(latest_of: fn(Note) -> SavedBar) {
   // In any other area, a browser that crashes can lose a minute of saves.
   claim before Storage.set(area, _, _) { area == :unsent }
+  claim if old @is_recovering { Storage.set never called }
 
+  if @is_recovering { return }
   @has_failed = false
   for bar in Note.all {
     latest = latest_of(bar)
@@ -90,7 +109,9 @@ pub fn take_new_pitch() -> Pitch? {
 pub fn save_pitch(pitch: Pitch) {
   // It outlasts a crash as the wood does, and can't overwrite any.
   claim before Storage.set(area, key, _) { area == :unsent and key == "marimba/pitch" }
+  claim if old @is_recovering { Storage.set never called }
 
+  if @is_recovering { return }
   text = saves.encode_pitch(pitch)
   if Storage.set(:unsent, pitch_key, text) { @pitch_text = text }
 }

@@ -10,9 +10,20 @@ import ./tuning { Offsets }
 import ./vibration
 import ./wood { Profile, Section }
 
-var set = Bars(Note.all.map(bar => shelf.saved_bar(bar)), shelf.saved_pitch() else :a440)
+var set = Bars(Note.all.map(bar => shelf.saved_bar(bar)), opening_pitch())
 
 live other_tabs = storage.watch(shelf.key_prefix, on.outside_change: _ = follow_other_tab())
+
+// Early changes show at once, and are saved here unless what comes back takes their place.
+task recover {
+  await shelf.wait_for_recovery()
+  _ = follow_other_tab()
+  shelf.end_recovery()
+  save_bars()
+  if @pitch != opening_pitch() { shelf.save_pitch(@pitch) }
+}
+
+fn opening_pitch() -> Pitch { shelf.saved_pitch() else :a440 }
 
 pub live pitch = @set.pitch
 
@@ -91,9 +102,11 @@ pub fn start_over() { change_wood((edit it, _) => it.start_over(it.note.blank())
 fn change_wood<R: Owned>(change: fn(edit Bars, Bool) -> R) -> R {
   was_behind = follow_other_tab()
   outcome = change(edit @set, was_behind)
-  shelf.save(bar => saves.of(@set.of(bar)))
+  save_bars()
   outcome
 }
+
+fn save_bars() { shelf.save(bar => saves.of(@set.of(bar))) }
 
 // Returns whether it took in work on the bar that's on the bench.
 fn follow_other_tab() -> Bool {

@@ -79,10 +79,13 @@ async function openTab(browser, url) {
     runAtFirstSight: (code, ...args) => send("Page.addScriptToEvaluateOnNewDocument", {
       source: `(${onceAtFirstSight})(${code}, ${JSON.stringify(args)})`,
     }),
+    // Waits until the page shows, and has begun to save.
     async load() {
       await send("Page.navigate", { url })
       await run(async () => {
-        while (!document.querySelector("main")) await new Promise(wake => setTimeout(wake, 20))
+        while (!document.querySelector("#progress:not([aria-busy=true])")) {
+          await new Promise(wake => setTimeout(wake, 20))
+        }
       })
     },
     // The keys come with no frame between them, so that hundreds take only seconds.
