@@ -60,6 +60,8 @@ async function openTab(browser, url) {
   const send = (method, params) => sendToBrowser(method, params, sessionId)
   await send("Page.enable")
 
+  const touch = (type, ...touchPoints) => send("Input.dispatchTouchEvent", { type, touchPoints })
+
   // Runs a function in the page, and gives its result.
   async function run(code, ...args) {
     const expression = `(${code})(...${JSON.stringify(args)})`
@@ -107,10 +109,16 @@ async function openTab(browser, url) {
         await run(it => document.querySelector(it).getBoundingClientRect().toJSON(), selector)
       return { x: box.x + box.width * across, y: box.y + box.height * down }
     },
-    async tap(point) {
-      await send("Input.dispatchTouchEvent", { type: "touchStart", touchPoints: [point] })
-      await sleep(100)
-      await send("Input.dispatchTouchEvent", { type: "touchEnd", touchPoints: [] })
+    async bePhone() {
+      const screen = { width: 390, height: 720, deviceScaleFactor: 1, mobile: true }
+      await send("Emulation.setDeviceMetricsOverride", screen)
+      await send("Emulation.setTouchEmulationEnabled", { enabled: true, maxTouchPoints: 5 })
+    },
+    touch,
+    async tap(point, milliseconds = 100) {
+      await touch("touchStart", point)
+      await sleep(milliseconds)
+      await touch("touchEnd")
     },
     // `held` names the buttons that are down after the event.
     mouse: (type, button, held, point) => send("Input.dispatchMouseEvent", {

@@ -1,0 +1,61 @@
+// Listens to a real AudioContext, whose clock stands still until the browser lets it run.
+import assert from "node:assert/strict"
+import { becomesTrue } from "./chromium.mjs"
+import { click } from "./workshop.mjs"
+
+// This runs in the page, and keeps the output's highest peak in `window.peak`.
+function installMeter() {
+  const processor = `registerProcessor("meter", class extends AudioWorkletProcessor {
+    process([channels]) {
+      const peak = Math.max(0, ...channels.flatMap(samples => [...samples].map(Math.abs)))
+      if (peak > 0.001) this.port.postMessage(peak)
+      return true
+    }
+  })`
+  window.peak = 0
+  window.AudioContext = class extends AudioContext {
+    constructor() {
+      super()
+      window.context = this
+
+      // The delay gives the meter time to load.
+      const speakers = this.destination
+      const delay = new DelayNode(this, { delayTime: 1, maxDelayTime: 1 })
+      Object.defineProperty(this, "destination", { value: delay })
+      const script = URL.createObjectURL(new Blob([processor], { type: "text/javascript" }))
+      this.audioWorklet.addModule(script).then(() => {
+        const meter = new AudioWorkletNode(this, "meter")
+        meter.port.onmessage = ({ data }) => window.peak = Math.max(peak, data)
+        delay.connect(meter).connect(speakers)
+      })
+    }
+  }
+}
+
+async function peakOf(tab, gesture) {
+  await gesture(tab)
+  assert(await becomesTrue(tab, () => window.context?.state === "running"), "it's silent")
+  return tab.run(async () => {
+    const end = context.currentTime + 1.5
+    while (context.currentTime < end) await new Promise(wake => setTimeout(wake, 50))
+    const highest = peak
+    peak = 0
+    return highest
+  })
+}
+
+export async function addMeter(tab) {
+  await tab.send("Page.setBypassCSP", { enabled: true })
+  await tab.runBeforeEachLoad(installMeter)
+}
+
+// Begins a visit with the gesture, undoes it, and makes it again.
+export async function expectAsLoudAsLater(tab, name, gesture) {
+  await tab.load()
+  const first = await peakOf(tab, gesture)
+  await tab.run(click, "Undo")
+  const later = await peakOf(tab, gesture)
+  await tab.run(click, "Undo")
+  assert(later > 0.2, `${name} can't be heard`)
+  assert(Math.abs(first - later) <= later / 5, `${name} peaks at ${first}, and later at ${later}`)
+}
