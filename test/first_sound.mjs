@@ -1,8 +1,8 @@
 #!/usr/bin/env node
-// A browser allows no sound until a finger has lifted. Its first gesture has to be as loud as the
-// same one is later.
+// A browser allows no sound until a finger has lifted. Its first gesture has to be heard, and no
+// louder than the same one is later.
 import { withTab } from "./support/chromium.mjs"
-import { addMeter, expectAsLoudAsLater } from "./support/meter.mjs"
+import { addMeter, compareWithLater } from "./support/meter.mjs"
 
 async function dragToAndFro(tab) {
   const left = await tab.pointIn("#bench", 0.06, 0.8)
@@ -32,6 +32,6 @@ for (const [name, gesture] of [
   await withTab(process.env.SITE, async tab => {
     await tab.bePhone()
     await addMeter(tab)
-    await expectAsLoudAsLater(tab, name, gesture)
+    await compareWithLater(tab, name, gesture, { isOneSound: name.startsWith("a tap") })
   })
 }

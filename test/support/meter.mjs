@@ -49,13 +49,15 @@ export async function addMeter(tab) {
   await tab.runBeforeEachLoad(installMeter)
 }
 
-// Begins a visit with the gesture, undoes it, and makes it again.
-export async function expectAsLoudAsLater(tab, name, gesture) {
+// Begins a visit with the gesture, undoes it, and makes it again. A gesture with several sounds may
+// be quieter the first time, when the earlier ones are missed.
+export async function compareWithLater(tab, name, gesture, { isOneSound }) {
   await tab.load()
   const first = await peakOf(tab, gesture)
   await tab.run(click, "Undo")
   const later = await peakOf(tab, gesture)
   await tab.run(click, "Undo")
-  assert(later > 0.2, `${name} can't be heard`)
-  assert(Math.abs(first - later) <= later / 5, `${name} peaks at ${first}, and later at ${later}`)
+  const peaks = `${name} peaks at ${first}, and later at ${later}`
+  assert(first > 0.25 && first <= 1.2 * later, peaks)
+  if (isOneSound) assert(first >= 0.8 * later, peaks)
 }

@@ -1,0 +1,60 @@
+#!/usr/bin/env node
+// Whatever keeps the sound from starting, the sounds that were asked for meanwhile don't pile up.
+// Here each way of making several is tried on speakers that stay off until it's over.
+import { setTimeout as sleep } from "node:timers/promises"
+import { withTab } from "./support/chromium.mjs"
+import { addMeter, compareWithLater } from "./support/meter.mjs"
+import { click } from "./support/workshop.mjs"
+
+function keepSpeakersOff() {
+  const switchedOn = new Promise(resolve => window.switchOn = resolve)
+  window.AudioContext = class extends AudioContext {
+    constructor() {
+      super()
+      this.suspend()
+    }
+
+    resume() { return switchedOn.then(() => super.resume()) }
+  }
+}
+
+const pressSlowly = keys => async tab => {
+  for (const key of keys) {
+    await tab.press(key)
+    await sleep(200)
+  }
+}
+
+async function dragTheMouse(tab) {
+  const [left, right] = [await tab.pointIn("#bench", 0.1, 0.8), await tab.pointIn("#bench", 0.9, 0.8)]
+  await tab.mouse("mousePressed", "left", ["left"], left)
+  for (let x = left.x; x < right.x; x += 30) {
+    await tab.mouse("mouseMoved", "left", ["left"], { x, y: left.y })
+  }
+  await tab.mouse("mouseReleased", "left", [], right)
+}
+
+async function runTheApprentice(tab) {
+  await tab.run(click, "Let the apprentice carve", 1)
+  await sleep(1200)
+  await tab.run(click, "Stop the apprentice", 1)
+}
+
+await withTab(process.env.SITE, async tab => {
+  await addMeter(tab)
+  await tab.runBeforeEachLoad(keepSpeakersOff)
+  for (const [name, gesture] of [
+    ["a mouse's drag", dragTheMouse],
+    ["the apprentice's turn", runTheApprentice],
+    ["a row of cuts", pressSlowly("xxxx")],
+    ["a scale", pressSlowly("asdfg")],
+    ["a chord", tab => tab.press("adg")],
+  ]) {
+    await compareWithLater(tab, name, async () => {
+      // This key does nothing, but the browser then allows sound.
+      await tab.pressInPlace("q", "KeyQ")
+      await gesture(tab)
+      await tab.run(() => switchOn())
+    }, { isOneSound: name === "a chord" })
+  }
+})
