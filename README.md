@@ -53,6 +53,7 @@ In more detail:
 - **Saved wood that breaks rule 1 is ignored.** If the wood is good, but any of its history is unreadable, breaks rule 1 or has shavings that don't add up to their stroke, the bar opens with that wood and no history. A tab that's open keeps its wood and history if their save is damaged or removed, and saves them again with the next change.
 - **Saves from earlier versions** open with their wood and any history that they have. Their strokes come back whole, each counting as one shaving. A set that was saved under one key is read, whole or not at all, for the bars that have no save of their own.
 - **Saving has two more limits.** If two tabs change one bar within milliseconds, one loses its change. Wood that couldn't be saved gives way if another tab carves that bar.
+- **Sounds that the browser doesn't allow yet don't pile up.** Only the latest one is played once it does, or the latest chord. So a finger's first drag or hold is silent, and the bar is heard once as it lifts.
 - **A key that types a character which isn't on a US keyboard** acts as the US key in its place. Any other goes by what it types, and the top row's digits also play by their places. One press never does two things.
 - **On a phone** of 390 by 720, the first screen has the bar, its three needles, the outlook, Undo, Take the suggested cut and Back on course. The bar doesn't move as the outlook changes. The words of advice come below those buttons, and each chart's figure stands above its columns.
 - **The bar is an ideal thin beam,** with no shear or twisting, so don't cut real wood from these numbers. The pitches and shapes are computed, while how loud and long each tone rings is a design choice. The picture exaggerates thickness and motion.
@@ -122,7 +123,7 @@ In more detail:
 - Long histories on the built page. test/long_history.mjs undoes 305 steps, or 300 after a reload, and test/storage.mjs fails if a shaving takes three times as long with all eight histories full, even of strokes of 420 shavings.
 - A crash. test/crash.mjs kills Chromium ten seconds after a set is tuned, and finds it tuned on the next start, at its pitch and with steps to undo. test/key_after_crash.mjs presses a key in that start's first moment. test/early_changes.mjs makes eight kinds of early change with a slow disk, and also cuts early with no crash, with a disk that never answers and with storage refused.
 - The keys, the figures and drawings, the tunes, and which tones are sent to the speaker. test/layouts.mjs and test/every_key.mjs send the keys of other layouts, and phone.tests measures a phone's first screen.
-- The sound itself. test/sound.mjs records the built page in Chromium, and checks that a bar can be heard at the three pitches shown, that a rough one clunks and a tuned one rings, that a shaving can be heard, that a visit's first sound is as loud as later ones, and that a chord of all eight, rough or tuned, doesn't clip. It can't tell whether they sound good. test/touch.mjs checks that a finger's first tap starts the sound.
+- The sound itself. test/sound.mjs records the built page in Chromium, and checks that a bar can be heard at the three pitches shown, that a rough one clunks and a tuned one rings, that a shaving can be heard, that a visit's first sound is as loud as later ones, and that a chord of all eight, rough or tuned, doesn't clip. It can't tell whether they sound good. test/touch.mjs checks that a finger's first tap starts the sound. test/first_sound.mjs and test/late_speakers.mjs meter the live output, and check that a first gesture is at most a fifth louder than a later one, by touch or on speakers that start late.
 
 ## The code
 

@@ -40,6 +40,16 @@ async function runTheApprentice(tab) {
   await tab.run(click, "Stop the apprentice", 1)
 }
 
+// The page's clock stands still, so that the keys come together however busy the machine is.
+async function playAChord(tab) {
+  await tab.run(() => {
+    const now = performance.now()
+    performance.now = () => now
+  })
+  await tab.press("adg")
+  await tab.run(() => delete performance.now)
+}
+
 await withTab(process.env.SITE, async tab => {
   await addMeter(tab)
   await tab.runBeforeEachLoad(keepSpeakersOff)
@@ -48,7 +58,7 @@ await withTab(process.env.SITE, async tab => {
     ["the apprentice's turn", runTheApprentice],
     ["a row of cuts", pressSlowly("xxxx")],
     ["a scale", pressSlowly("asdfg")],
-    ["a chord", tab => tab.press("adg")],
+    ["a chord", playAChord],
   ]) {
     await compareWithLater(tab, name, async () => {
       // This key does nothing, but the browser then allows sound.

@@ -16,6 +16,7 @@ function installRecorder() {
       window.recorder = this
     }
 
+    get state() { return this.wasResumed ? "running" : "suspended" }
     async resume() { this.wasResumed = true }
 
     async playUntil(seconds) {
@@ -102,6 +103,16 @@ await withTab(process.env.SITE, async tab => {
     const usual = peakOf(during(twice, 2, 5))
     expectPeak(`a first click on ${button}`, during(twice, 0, 2), 0.9 * usual, 1.1 * usual)
   }
+
+  // On a slow machine, the clock has started by the time that the first sound is ready.
+  await tab.load()
+  await tab.run(async () => {
+    await new AudioContext().playUntil(0.5)
+    window.AudioContext = function () { return recorder }
+  })
+  await tab.press("a")
+  const late = await tab.run(() => recorder.playToEnd())
+  expectPeak("a first strike that's late", late, 0.9 * peakOf(rough), 1.1 * peakOf(rough))
 
   // Anything past 1 is clipped.
   const chord = () => tab.press("asdfghjk")

@@ -21,6 +21,7 @@ function installMeter() {
       // The delay gives the meter time to load.
       const speakers = this.destination
       const delay = new DelayNode(this, { delayTime: 1, maxDelayTime: 1 })
+      delay.connect(speakers)
       Object.defineProperty(this, "destination", { value: delay })
       const script = URL.createObjectURL(new Blob([processor], { type: "text/javascript" }))
       this.audioWorklet.addModule(script).then(() => {
@@ -28,6 +29,12 @@ function installMeter() {
         meter.port.onmessage = ({ data }) => window.peak = Math.max(peak, data)
         delay.connect(meter).connect(speakers)
       })
+    }
+
+    // A sound would lose its attack if a busy machine held the page up halfway through making it.
+    get currentTime() {
+      queueMicrotask(() => this.nextStart = null)
+      return this.nextStart ??= super.currentTime + 0.3
     }
   }
 }
