@@ -1,8 +1,9 @@
 #!/usr/bin/env node
 // Measures the page with forced colors on, as a high-contrast theme has them.
 import assert from "node:assert/strict"
-import { withTab } from "./support/chromium.mjs"
+import { becomesTrue, withTab } from "./support/chromium.mjs"
 import { boxesOf, colorsIn, contrast } from "./support/pictures.mjs"
+import { says } from "./support/workshop.mjs"
 
 function setStyle(text) {
   window.sheet ??= document.head.appendChild(document.createElement("style"))
@@ -11,11 +12,12 @@ function setStyle(text) {
 
 // Each match is drawn alone on the page, so that nothing else can lend it contrast.
 async function faintShapes(tab, selector) {
-  await tab.run(setStyle, `main * { visibility: hidden } main :is(${selector}) { visibility: visible }`)
+  await tab.run(setStyle, `main * { visibility: hidden } main ${selector} { visibility: visible }`)
   const corner = { x: 0, y: 0, width: 1, height: 1 }
-  const [page, ...shapes] = await colorsIn(tab, [corner, ...await tab.run(boxesOf, selector)])
+  const boxes = (await tab.run(boxesOf, selector)).filter(box => box.height >= 2)
+  const [page, ...shapes] = await colorsIn(tab, [corner, ...boxes])
   await tab.run(setStyle, "")
-  assert(shapes.length >= 3, `there's no ${selector} for each tone`)
+  assert(shapes.length > 0, `there's no ${selector}`)
   return shapes.every(colors => contrast([...page, ...colors]) >= 3) ? [] : [selector]
 }
 
@@ -36,31 +38,57 @@ async function faintWords(tab, selector) {
   return words.filter((_, i) => contrast(colors[i]) < 4.5).map(it => it.text)
 }
 
+const themes = ["light", "dark"]
+const allWords = "main :not(:disabled, :disabled *, .sr-only)"
+const allShapes = [".needle", ".track", ".allowance", ".shift", ".bent", ".wood", ".slot polygon"]
+
+function useTheme(tab, theme) {
+  const features = Object.entries({
+    "forced-colors": "active", "prefers-color-scheme": theme, "prefers-reduced-motion": "reduce",
+  }).map(([name, value]) => ({ name, value }))
+  return tab.send("Emulation.setEmulatedMedia", { features })
+}
+
+// Every word has to be readable, and every shape that tells something has to show.
+async function expectAllToShow(tab, when) {
+  const faults = new Set()
+  for (const theme of themes) {
+    await useTheme(tab, theme)
+    const faint = await faintWords(tab, allWords)
+    for (const shape of allShapes) faint.push(...await faintShapes(tab, shape))
+    for (const it of faint) faults.add(`${it} (${theme})`)
+  }
+  assert(faults.size === 0, `${when}, these are too faint: ${[...faults].join(", ")}`)
+}
+
+function pressEveryToggle() {
+  for (const button of document.querySelectorAll("[aria-pressed]")) {
+    Object.assign(button, { ariaPressed: "true", disabled: false })
+  }
+}
+
 await withTab(process.env.SITE, async tab => {
-  const screen = { width: 1280, height: 1400, deviceScaleFactor: 2, mobile: false }
+  const screen = { width: 1280, height: 1400, deviceScaleFactor: 1.5, mobile: false }
   await tab.send("Emulation.setDeviceMetricsOverride", screen)
   await tab.load()
   await tab.press("c".repeat(40))
+  assert(await becomesTrue(tab, says, "#outlook", "On course: 37 cuts to go"))
   const figures = await tab.run(wordsIn, ".chart text")
   assert.deepEqual(figures.map(it => it.text), ["−33.1", "+14.6", "+25.9"])
+  await expectAllToShow(tab, "After 40 cuts")
 
-  const faults = []
-  for (const theme of ["light", "dark"]) {
-    const media = { "forced-colors": "active", "prefers-color-scheme": theme, "prefers-reduced-motion": "reduce" }
-    const features = Object.entries(media).map(([name, value]) => ({ name, value }))
-    await tab.send("Emulation.setEmulatedMedia", { features })
-
-    const faint = await faintWords(tab, ".chart text, .pitch button")
-    for (const shape of [".needle", ".track", ".allowance"]) faint.push(...await faintShapes(tab, shape))
-    faults.push(...faint.map(it => `${it} in the ${theme} theme`))
-
-    const [needles, bands] = [await tab.run(boxesOf, ".needle"), await tab.run(boxesOf, ".allowance")]
+  for (const theme of themes) {
+    await useTheme(tab, theme)
+    const needles = await tab.run(boxesOf, ".needle")
+    const bands = await tab.run(boxesOf, ".allowance")
     assert(needles[0].left > bands[0].right && [1, 2].every(i => needles[i].right < bands[i].left))
 
-    // The chosen pitch is filled, and the others aren't.
     const fills = await colorsIn(tab, (await tab.run(boxesOf, ".pitch button"))
       .map(({ x, y }) => ({ x: x + 8, y: y + 4, width: 1, height: 1 })))
-    if (contrast([...fills[0], ...fills[1]]) < 3) faults.push(`the choice in the ${theme} theme`)
+    assert(contrast([...fills[0], ...fills[1]]) >= 3, `the chosen pitch isn't plain (${theme})`)
   }
-  assert.deepEqual(faults, [], `These are too faint: ${faults.join(", ")}`)
+
+  await tab.press("c".repeat(37))
+  await tab.run(pressEveryToggle)
+  await expectAllToShow(tab, "In tune, with every button pressed")
 })
