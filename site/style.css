@@ -8,6 +8,13 @@
   --good: #86d9a0;
   --bad: #e0785f;
   --rule: #ffffff14;
+  --pressed: #f2c06b26;
+  --pressed-text: var(--brass);
+}
+
+/* The look keeps forced colors off a pressed button, so it has to ask for the theme's own. */
+@media (forced-colors: active) {
+  :root { --pressed: Highlight; --pressed-text: HighlightText }
 }
 
 html { background: #16110e }

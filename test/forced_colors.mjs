@@ -42,6 +42,7 @@ const themes = ["light", "dark"]
 const allWords = "main :not(:disabled, :disabled *, .sr-only)"
 const allShapes = [".needle", ".track", ".allowance", ".shift", ".bent", ".wood", ".slot polygon"]
 
+// Nothing moves, so a box stays where it was measured.
 function useTheme(tab, theme) {
   const features = Object.entries({
     "forced-colors": "active", "prefers-color-scheme": theme, "prefers-reduced-motion": "reduce",
@@ -70,6 +71,7 @@ function pressEveryToggle() {
 await withTab(process.env.SITE, async tab => {
   const screen = { width: 1280, height: 1400, deviceScaleFactor: 1.5, mobile: false }
   await tab.send("Emulation.setDeviceMetricsOverride", screen)
+  await useTheme(tab, "light")
   await tab.load()
   await tab.press("c".repeat(40))
   assert(await becomesTrue(tab, says, "#outlook", "On course: 37 cuts to go"))

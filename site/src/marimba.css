@@ -89,7 +89,7 @@ svg { width: 100%; margin-top: 4px; fill: #8a6a50 }
 
 .pitch { display: grid; gap: 0.25rem; max-width: 24rem; margin-top: 0.6rem }
 .pitch button { flex: 1; padding-inline: 0.25rem }
-.pitch [aria-pressed="true"] { background: #f2c06b26; color: var(--brass) }
+.pitch [aria-pressed="true"] { background: var(--pressed); color: var(--pressed-text) }
 
 @media (width < 36rem) {
   .frame { --bar-height: 8rem; gap: 1.6%; padding-inline: 0 }

@@ -1,4 +1,4 @@
 .tunes { display: grid; gap: 0.4rem }
 button { justify-content: start }
-button[aria-pressed="true"] { background: #f2c06b26; color: var(--brass) }
+button[aria-pressed="true"] { background: var(--pressed); color: var(--pressed-text) }
 label { margin-top: 0.2rem; font-weight: normal }

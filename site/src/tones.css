@@ -38,6 +38,18 @@ small { color: var(--muted-foreground); font-size: 0.78rem }
 }
 .true { --tone: var(--good); color: var(--good) }
 
+/* Forced colors remove backgrounds, unless they're the theme's, and leave drawings as they are. */
+@media (forced-colors: active) {
+  .track { padding-block: 5px; border-radius: 0; background: CanvasText content-box }
+  .allowance { top: 0; background: Highlight }
+  .needle { background: CanvasText; outline: 2px solid Canvas }
+
+  .chart text { fill: CanvasText }
+  .cursor { fill: CanvasText; opacity: 0.08 }
+  .shift { fill: color-mix(in srgb, currentColor 60%, CanvasText); opacity: 1 }
+  .shift.harms { stroke: color-mix(in srgb, currentColor 60%, CanvasText) }
+}
+
 @media (width < 62rem) {
   .aside { display: none }
   .line { flex-wrap: wrap; gap: 0 0.4rem; font-size: 0.78rem }

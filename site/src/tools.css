@@ -10,7 +10,7 @@ p { min-height: 2lh; color: var(--muted-foreground); font-size: 0.82rem }
 #search { font-size: 0.78rem; line-height: 1.2; color: var(--foreground) }
 .retreat { gap: 0.25rem }
 .retreat button { flex: auto; padding-inline: 0.4rem }
-.retreat [aria-pressed="true"] { background: #f2c06b26; color: var(--brass) }
+.retreat [aria-pressed="true"] { background: var(--pressed); color: var(--pressed-text) }
 
 .stage-stuck h3 { color: var(--bad) }
 .stage-tuned, .stage-finished { background: #86d9a01a; color: var(--good) }
