@@ -1,0 +1,28 @@
+#!/usr/bin/env node
+// Takes pictures just after taps on a phone, whose browser may lay a blue patch over what's tapped.
+import assert from "node:assert/strict"
+import { withTab } from "./support/chromium.mjs"
+import { boxesOf, colorsIn } from "./support/pictures.mjs"
+
+const isBlue = ([red, , blue]) => blue > red + 15
+
+await withTab(process.env.SITE, async tab => {
+  await tab.bePhone()
+  await tab.load()
+  for (const [selector, down] of [["#bench", 0.3], ["#bench", 0.8], ["[aria-label=D4]", 0.5]]) {
+    await tab.run(it => document.querySelector(it).scrollIntoView({ block: "center" }), selector)
+
+    // The mallet and the scraper are blue, but they aren't at the left.
+    const [box] = await tab.run(boxesOf, selector)
+    await tab.tap(await tab.pointIn(selector, 0.5, down))
+    const [colors] = await colorsIn(tab, [{ ...box, width: box.width / 5 }])
+    assert(!colors.some(isBlue), `a tap turned ${selector} blue`)
+  }
+
+  await tab.send("Input.dispatchKeyEvent", { type: "keyDown", key: "Tab", windowsVirtualKeyCode: 9 })
+  const focus = await tab.run(() => {
+    const { outlineStyle, outlineWidth } = getComputedStyle(document.activeElement)
+    return [document.activeElement.ariaLabel, outlineStyle, outlineWidth]
+  })
+  assert.deepEqual(focus, ["E4", "solid", "2px"], "the keyboard's focus doesn't show")
+})
