@@ -6,9 +6,19 @@ import { boxesOf, colorsIn } from "./support/pictures.mjs"
 
 const isBlue = ([red, , blue]) => blue > red + 15
 
+// A phone takes whatever has a hand for its cursor to be something to tap.
+const highlighted = () => [...document.querySelectorAll("body *")]
+  .filter(it => {
+    const { cursor, webkitTapHighlightColor } = getComputedStyle(it)
+    return cursor === "pointer" && webkitTapHighlightColor !== "rgba(0, 0, 0, 0)"
+  })
+  .map(it => it.id || it.localName)
+
 await withTab(process.env.SITE, async tab => {
   await tab.bePhone()
   await tab.load()
+  assert.deepEqual(await tab.run(highlighted), [], "a tap would highlight these")
+
   for (const [selector, down] of [["#bench", 0.3], ["#bench", 0.8], ["[aria-label=D4]", 0.5]]) {
     await tab.run(it => document.querySelector(it).scrollIntoView({ block: "center" }), selector)
 
