@@ -55,7 +55,7 @@ In more detail:
 - **Saving has two more limits.** If two tabs change one bar within milliseconds, one loses its change. Wood that couldn't be saved gives way if another tab carves that bar.
 - **Sounds that the browser doesn't allow yet don't pile up.** Only the latest one is played once it does, or the latest chord. So a finger's first drag or hold is silent, and the bar is heard once as it lifts.
 - **A key that types a character which isn't on a US keyboard** acts as the US key in its place. Any other goes by what it types, and the top row's digits also play by their places. One press never does two things.
-- **On a phone** of 390 by 720, the first screen has the bar, its three needles, the outlook, Undo, Take the suggested cut and Back on course. The bar doesn't move as the outlook changes. The words of advice come below those buttons, and each chart's figure stands above its columns.
+- **On a phone** of 390 by 720, the first screen has the bar, its three needles, the outlook, Undo, Take the suggested cut and Back on course. The bar doesn't move as the outlook changes. The words of advice come below those buttons, and each chart's figure stands above its columns. A tap lays no highlight over anything.
 - **With forced colors on,** the gauges, the charts' figures and pressed buttons take the theme's colors, so a band is then its highlight color and not green.
 - **The bar is an ideal thin beam,** with no shear or twisting, so don't cut real wood from these numbers. The pitches and shapes are computed, while how loud and long each tone rings is a design choice. The picture exaggerates thickness and motion.
 
@@ -123,7 +123,7 @@ In more detail:
 - What the page says of the outlook and of Back on course, the marks in the set, and when the two buttons are disabled. The three seconds are tested on a simulated clock. By hand, on the built page, an outlook took 0.3 to 0.7 seconds, and Back on course took 2.4 seconds to put back 37 shavings. test/look_ahead.mjs checks that real workers do that work while the page stays free, and that one which fails to load is replaced.
 - Long histories on the built page. test/long_history.mjs undoes 305 steps, or 300 after a reload, and test/storage.mjs fails if a shaving takes three times as long with all eight histories full, even of strokes of 420 shavings.
 - A crash. test/crash.mjs kills Chromium ten seconds after a set is tuned, and finds it tuned on the next start, at its pitch and with steps to undo. test/key_after_crash.mjs presses a key in that start's first moment. test/early_changes.mjs makes eight kinds of early change with a slow disk, and also cuts early with no crash, with a disk that never answers and with storage refused.
-- The keys, the figures and drawings, the tunes, and which tones are sent to the speaker. test/layouts.mjs and test/every_key.mjs send the keys of other layouts, and phone.tests measures a phone's first screen. test/forced_colors.mjs measures the contrast of the words, gauges and charts in Chromium's two high-contrast themes.
+- The keys, the figures and drawings, the tunes, and which tones are sent to the speaker. test/layouts.mjs and test/every_key.mjs send the keys of other layouts, and phone.tests measures a phone's first screen. test/forced_colors.mjs measures the contrast of the words, gauges and charts in Chromium's two high-contrast themes, and test/tap_highlight.mjs takes pictures just after taps.
 - The sound itself. test/sound.mjs records the built page in Chromium, and checks that a bar can be heard at the three pitches shown, that a rough one clunks and a tuned one rings, that a shaving can be heard, that a visit's first sound is as loud as later ones, and that a chord of all eight, rough or tuned, doesn't clip. It can't tell whether they sound good. test/touch.mjs checks that a finger's first tap starts the sound. test/first_sound.mjs and test/late_speakers.mjs meter the live output, and check that a first gesture is at most a fifth louder than a later one, by touch or on speakers that start late.
 
 ## The code

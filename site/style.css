@@ -25,6 +25,9 @@ h1, h2, h3, p { margin: 0 }
 h2 { font-size: 1.25rem }
 b, strong, small { font-variant-numeric: tabular-nums }
 
+/* A phone would lay a blue patch over the bar just as it flexes. */
+main { -webkit-tap-highlight-color: transparent }
+
 .masthead { display: flex; flex-wrap: wrap; align-items: baseline; gap: 0 1.25rem; padding: 0 1rem 0.6rem }
 .masthead h1 { font-size: 1.9rem; color: var(--brass) }
 .masthead p { flex: 1; color: var(--muted-foreground) }
