@@ -10,8 +10,10 @@ import { setTimeout as sleep } from "node:timers/promises"
 const contentTypes = { ".html": "text/html", ".js": "text/javascript", ".css": "text/css" }
 const buttonBits = { left: 1, right: 2, middle: 4 }
 
-async function serve(site) {
+// While `network.fault` is set, it's given each response in place of the site.
+async function serve(site, network) {
   const server = createServer(async (request, response) => {
+    if (network.fault) return network.fault(response)
     const { pathname } = new URL(request.url, "http://127.0.0.1")
     const file = join(site, pathname === "/" ? "index.html" : pathname)
     const body = await readFile(file).catch(() => null)
@@ -158,10 +160,11 @@ function startBrowser(profile) {
 const copy = (from, to) => cp(from, to, { recursive: true, verbatimSymlinks: true })
 const remove = folder => rm(folder, { recursive: true, force: true, maxRetries: 10 })
 
-// `use` is given a tab, and `crash`, which kills the browser. That gives a function that opens a tab
-// in the browser as the crash left it, each time that it's called.
+// `use` is given a tab, the network, and `crash`, which kills the browser. That gives a function that
+// opens a tab in the browser as the crash left it, each time that it's called.
 export async function withTab(site, use) {
-  const server = await serve(site)
+  const network = { fault: null }
+  const server = await serve(site, network)
   const url = `http://127.0.0.1:${server.address().port}/`
   const folder = await mkdtemp(join(tmpdir(), "marimba-"))
   const [profile, wreck] = [join(folder, "profile"), join(folder, "wreck")]
@@ -180,7 +183,7 @@ export async function withTab(site, use) {
   }
 
   try {
-    await use(await openTab(browser.child, url), { crash })
+    await use(await openTab(browser.child, url), { network, crash })
   } finally {
     await browser.kill()
     server.close()
