@@ -10,10 +10,11 @@ import { setTimeout as sleep } from "node:timers/promises"
 const contentTypes = { ".html": "text/html", ".js": "text/javascript", ".css": "text/css" }
 const buttonBits = { left: 1, right: 2, middle: 4 }
 
-// While `network.fault` is set, it's given each response in place of the site.
+// While `network.fault` is set, it's given the response to each request for a worker's script, which
+// is all that an open page loads.
 async function serve(site, network) {
   const server = createServer(async (request, response) => {
-    if (network.fault) return network.fault(response)
+    if (network.fault && request.url.includes("worker")) return network.fault(response)
     const { pathname } = new URL(request.url, "http://127.0.0.1")
     const file = join(site, pathname === "/" ? "index.html" : pathname)
     const body = await readFile(file).catch(() => null)
