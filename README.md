@@ -45,7 +45,8 @@ In more detail:
 - **Undo takes back a stroke:** a click, a whole drag, the apprentice's turn, or a swap for a fresh bar, which asks nothing first. Each bar has its own history, with no limit in a lone tab that stays open. A stroke stops by itself when the bar comes into tune.
 - **Put back a shaving,** or Z, takes back just the latest shaving. That splits its stroke for good: what's left is a step to undo, and the shaving is one to redo. It's disabled on an uncarved bar, or with nothing to undo.
 - **Back on course,** or M, works while the outlook is off course. It looks back through the history, shaving by shaving, showing its progress and leaving the wood alone. The strokes that it passes become Redo steps, and one that it stops inside is split in two. Pressing it again, changing bars or the pitch, or a change to that bar's wood or history from any tab calls it off. A refused cut isn't a change, and holding M is one press. What it did or didn't find is shown until the next such change.
-- **Both of those end any stroke under way,** as Undo does. While one is disabled, its key does nothing.
+- **Put back a shaving and Back on course both end any stroke under way,** as Undo does. While one is disabled, its key does nothing.
+- **The outlook and Back on course may need the network,** to load the script that works them out. Without it, each either finishes as usual or says within three seconds that it needs the network, and carries on by itself once that's back. They say so too while a slow network or device takes over a second and a half to start that script. A request that's never answered can cost them a minute.
 - **Each bar is saved in the browser with its history:** its nearest 300 Undo steps and its nearest 300 Redo steps, each with its shavings. After a reload or in a new tab, a stroke that was under way has ended, and is one step. If there's room for the wood but not its history, the wood is saved alone, with no notice, and the history is tried again with the next change. Wood is never paired with other wood's history, and no bar's saved history is dropped to make room for another bar.
 - **After a crash, saved work comes back, whatever is pressed.** The page may open on older wood, so it saves nothing until the browser has looked for newer saves, which usually takes under a second. A change in that moment shows at once. It's dropped if a newer save of that bar or of the pitch turns up, or if the page is closed first, and otherwise it's saved.
 - **That wait has a limit of ten seconds.** If the browser hasn't answered by then, or refuses, the page saves what it shows, and a change can then replace work that hasn't come back.
@@ -121,6 +122,7 @@ In more detail:
 - That Undo, Redo, Put back a shaving and Back on course stop at another tab's work that they've only just learned of.
 - Where a stroke is split. carving.tests compares generated histories with a model that keeps every wood.
 - What the page says of the outlook and of Back on course, the marks in the set, and when the two buttons are disabled. The three seconds are tested on a simulated clock. By hand, on the built page, an outlook took 0.3 to 0.7 seconds, and Back on course took 2.4 seconds to put back 37 shavings. test/look_ahead.mjs checks that real workers do that work while the page stays free, and that one which fails to load is replaced.
+- A lost network. test/no_network.mjs and test/bad_networks.mjs refuse, stall and spoil the workers' script, time the words, and wait for the answers. slow/lost_request.mjs never answers, and isn't run by `stet test`.
 - Long histories on the built page. test/long_history.mjs undoes 305 steps, or 300 after a reload, and test/storage.mjs fails if a shaving takes three times as long with all eight histories full, even of strokes of 420 shavings.
 - A crash. test/crash.mjs kills Chromium ten seconds after a set is tuned, and finds it tuned on the next start, at its pitch and with steps to undo. test/key_after_crash.mjs presses a key in that start's first moment. test/early_changes.mjs makes eight kinds of early change with a slow disk, and also cuts early with no crash, with a disk that never answers and with storage refused.
 - The keys, the figures and drawings, the tunes, and which tones are sent to the speaker. test/layouts.mjs and test/every_key.mjs send the keys of other layouts, and phone.tests measures a phone's first screen. test/forced_colors.mjs measures the contrast of the words, gauges and charts in Chromium's two high-contrast themes, and test/tap_highlight.mjs takes pictures just after taps.

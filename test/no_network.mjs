@@ -4,7 +4,7 @@
 import assert from "node:assert/strict"
 import { withTab } from "./support/chromium.mjs"
 import {
-  digOffCourse, expectToAskForNetwork, expectToFinish, hangUp, pressM, shortBy,
+  countWorkers, digOffCourse, expectToAskForNetwork, expectToFinish, shortBy, startAndStopSearch,
 } from "./support/outage.mjs"
 import { boxesOf } from "./support/pictures.mjs"
 import { thickness } from "./support/workshop.mjs"
@@ -19,10 +19,11 @@ function overflows(selector) {
 // `use` is given a check that the first screen is as it was before the network was cut.
 const withoutNetwork = use => withTab(process.env.SITE, async (tab, { network }) => {
   await tab.bePhone()
+  await tab.runBeforeEachLoad(countWorkers)
   await tab.load()
   await digOffCourse(tab)
   const places = await tab.run(boxesOf, firstScreen)
-  network.fault = hangUp
+  network.fault = response => response.destroy()
   await use(tab, network, async () => {
     assert.deepEqual(await tab.run(boxesOf, firstScreen), places)
     assert(!await tab.run(overflows, "#outlook"), "the outlook's words don't fit")
@@ -30,7 +31,8 @@ const withoutNetwork = use => withTab(process.env.SITE, async (tab, { network })
 })
 
 await withoutNetwork(async (tab, network, expectSamePlaces) => {
-  await pressM(tab, 3)
+  await tab.run(startAndStopSearch)
+  await tab.press("m")
   await expectToAskForNetwork(tab, "#search", "After M three times")
   assert.equal(await tab.run(thickness), 30)
   await expectSamePlaces()
@@ -42,7 +44,8 @@ await withoutNetwork(async (tab, network, expectSamePlaces) => {
 })
 
 await withoutNetwork(async (tab, network, expectSamePlaces) => {
-  await pressM(tab, 4)
+  await tab.run(startAndStopSearch)
+  await tab.run(startAndStopSearch)
   await tab.press("zzz")
   assert.equal(await tab.run(thickness), 33)
   await expectToAskForNetwork(tab, "#outlook", "After Z three times")

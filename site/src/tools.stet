@@ -61,9 +61,16 @@ view Retreat() {
       "Back on course"
     </button>
   </div>
-  <p id="search" role="status" aria-busy={workshop.is_searching}>
+  <p
+    id="search"
+    role="status"
+    aria-busy={workshop.is_searching and not lookout.needs_network(:back)}
+  >
     match workshop.search {
       none => {}
+      some(:looking(_)) if lookout.needs_network(:back) => {
+        "Back on course needs the network. Press again to stop."
+      }
       some(:looking(count)) => {
         "Looking back: shaving {count} of {workshop.shavings_taken}… Press again to stop."
       }

@@ -11,10 +11,11 @@ const contentTypes = { ".html": "text/html", ".js": "text/javascript", ".css": "
 const buttonBits = { left: 1, right: 2, middle: 4 }
 
 // While `network.fault` is set, it's given the response to each request for a worker's script, which
-// is all that an open page loads.
+// is all that an open page loads. The script is sent only if it then leaves that open.
 async function serve(site, network) {
   const server = createServer(async (request, response) => {
-    if (network.fault && request.url.includes("worker")) return network.fault(response)
+    if (request.url.includes("worker")) await network.fault?.(response, network)
+    if (response.writableEnded || response.destroyed) return
     const { pathname } = new URL(request.url, "http://127.0.0.1")
     const file = join(site, pathname === "/" ? "index.html" : pathname)
     const body = await readFile(file).catch(() => null)
@@ -186,6 +187,7 @@ export async function withTab(site, use) {
   try {
     await use(await openTab(browser.child, url), { network, crash })
   } finally {
+    network.fault = null
     await browser.kill()
     server.close()
     await remove(folder)

@@ -1,8 +1,6 @@
 // What the scripts that cut the network share.
 import assert from "node:assert/strict"
 
-export const hangUp = response => response.destroy()
-
 // This runs in the page. It gives an element's words once they don't match, or else after a time.
 async function wordsAfter(selector, pattern, milliseconds) {
   const words = () => document.querySelector(selector).textContent
@@ -30,7 +28,30 @@ export async function digOffCourse(tab) {
   await expectToFinish(tab, "#outlook", shortBy(255))
 }
 
-// Stopping Back on course ends its worker, and another has to be loaded.
-export async function pressM(tab, times) {
-  for (let i = 0; i < times; i++) await tab.pressInPlace("m", "KeyM")
+export function countWorkers() {
+  window.workers = new Set()
+  window.Worker = class extends Worker {
+    constructor(...args) {
+      super(...args)
+      workers.add(this)
+      this.addEventListener("error", () => workers.delete(this))
+    }
+
+    terminate() {
+      workers.delete(this)
+      super.terminate()
+    }
+  }
+}
+
+// Stopping Back on course usually ends its worker, and another then has to be loaded. This starts
+// and stops it until that has happened.
+export async function startAndStopSearch() {
+  do {
+    for (const pause of [20, 500]) {
+      const event = new KeyboardEvent("keydown", { key: "m", bubbles: true })
+      document.querySelector("main").dispatchEvent(event)
+      await new Promise(wake => setTimeout(wake, pause))
+    }
+  } while (workers.size > 0)
 }
