@@ -6,7 +6,7 @@ The page works out each bar's main note and two overtones from its thickness, sh
 
     stet run --watch    # serves it at http://127.0.0.1:8080
     stet test           # runs the tests, some of them in Chromium
-    stet test --scripts # also tries the built page's sound, keys, mouse buttons, storage, workers and a crash
+    stet test --scripts # also tries the built page's sound, keys, touch, contrast, storage, workers and a crash
     stet prove          # proves the claims
 
 ## How to use it
@@ -37,26 +37,27 @@ In more detail:
 - **A bar is in tune** when its main note is within 10 cents of its goal, and its overtones are within 25 and 40 cents of 4 and 10 times that main note. The **tuning error** is the root of the summed squares of the whole cents by which they overstep those limits. Of two equally good cuts, the left one is suggested.
 - **There's one concert pitch for the whole set.** A bar's goal is its note at A = 440, times that pitch, divided by 440. The needles, the tuning error, the count of bars in tune, the suggested cut and Hear the goal follow a change at once, and the outlook and the marks are worked out again. A bar still sounds at the pitches that its wood gives, though the tube under it follows the goal.
 - **A change of pitch** isn't a step to undo. It ends any stroke under way, calls Back on course off, and clears what that found, but a tune keeps playing. Choosing the pitch that's already chosen does nothing.
-- **The pitch is saved in the browser,** and a change in another tab acts as one in this tab. The page opens at 440 unless one of the three is saved, but an open tab keeps its pitch if the save is damaged or removed. A pitch that can't be saved holds, with no notice, until a reload or until another tab saves a different one. A tab that only learns of a new pitch as a cut is asked for shows it and takes no cut, while Undo and Redo go ahead.
+- **The pitch is saved in the browser,** and a change in another tab acts as one in this tab. The page opens at 440 unless one of the three is saved, but an open tab keeps its pitch if the save is damaged or removed. A pitch that can't be saved holds, with no notice, until a reload or until another tab saves a different one. Unlike wood, a pitch whose save failed or was removed isn't saved again with the next change, or by choosing it again. A tab that only learns of a new pitch as a cut is asked for shows it and takes no cut, while Undo and Redo go ahead.
 - **A fraction of a cent isn't a help.** Cuts are ranked by whole cents.
 - **The suggestion looks one shaving ahead,** and it and the apprentice carry on even off course.
+- **A click above the dotted line strikes the bar,** even on the green mark, so on thin wood only the mark's tip cuts.
 - **A bar is on course** if it's in tune, or if taking every suggested cut would tune it. Off course needn't mean ruined, since a clever hand may still tune it.
 - **The outlook** of an untuned bar on the bench gives the cuts to go, or the tuning error at which they'd stop. It reads "Looking ahead…" for up to three seconds after a change, but a known outlook follows a suggested cut at once. Off-course bars are marked in the set, which may take longer. Carving, playing and tunes never wait for either.
 - **Undo takes back a stroke:** a click, a whole drag, the apprentice's turn, or a swap for a fresh bar, which asks nothing first. Each bar has its own history, with no limit in a lone tab that stays open. A stroke stops by itself when the bar comes into tune.
 - **Put back a shaving,** or Z, takes back just the latest shaving. That splits its stroke for good: what's left is a step to undo, and the shaving is one to redo. It's disabled on an uncarved bar, or with nothing to undo.
-- **Back on course,** or M, works while the outlook is off course. It looks back through the history, shaving by shaving, showing its progress and leaving the wood alone. The strokes that it passes become Redo steps, and one that it stops inside is split in two. Pressing it again, changing bars or the pitch, or a change to that bar's wood or history from any tab calls it off. A refused cut isn't a change, and holding M is one press. What it did or didn't find is shown until the next such change.
+- **Back on course,** or M, works while the outlook is off course. It looks back through the history, shaving by shaving, showing its progress and leaving the wood alone. The strokes that it passes become Redo steps, and one that it stops inside is split in two. Pressing it again, changing bars or the pitch, or a change to that bar's wood or history from any tab calls it off. A refused cut isn't a change, and holding M is one press. What it did or didn't find is shown until the next such change. It doesn't look at the steps to redo, so it may advise Fresh bar, which discards them, even when Redo would give a tuned bar.
 - **Put back a shaving and Back on course both end any stroke under way,** as Undo does. While one is disabled, its key does nothing.
 - **The outlook and Back on course may need the network,** to load the script that works them out. Without it, each either finishes as usual or says within three seconds that it needs the network, and carries on by itself once that's back. They say so too while a slow network or device takes over a second and a half to start that script. A request that's never answered can cost them a minute.
-- **Each bar is saved in the browser with its history:** its nearest 300 Undo steps and its nearest 300 Redo steps, each with its shavings. After a reload or in a new tab, a stroke that was under way has ended, and is one step. If there's room for the wood but not its history, the wood is saved alone, with no notice, and the history is tried again with the next change. Wood is never paired with other wood's history, and no bar's saved history is dropped to make room for another bar.
+- **Each bar is saved in the browser with its history:** its nearest 300 Undo steps and its nearest 300 Redo steps, each with its shavings. Each press of X or C is a step, so 300 of them push all earlier wood out of the save. After a reload or in a new tab, a stroke that was under way has ended, and is one step. If there's room for the wood but not its history, the wood is saved alone, with no notice, and the history is tried again with the next change. A reload before then loses it, even if it holds a tuned bar. Wood is never paired with other wood's history, and no bar's saved history is dropped to make room for another bar.
 - **After a crash, saved work comes back, whatever is pressed.** The page may open on older wood, so it saves nothing until the browser has looked for newer saves, which usually takes under a second. A change in that moment shows at once. It's dropped if a newer save of that bar or of the pitch turns up, or if the page is closed first, and otherwise it's saved.
 - **That wait has a limit of ten seconds.** If the browser hasn't answered by then, or refuses, the page saves what it shows, and a change can then replace work that hasn't come back.
 - **A tab takes in another tab's work on a bar,** with that bar's saved history in place of its own, so Undo takes back the latest stroke, whichever tab made it. That includes work that left the wood as it was, such as a cut and its Undo. Any stroke on that bar ends, and the other seven are left alone. A tab that only learns of the work as Undo, Redo, Put back a shaving or Back on course is pressed, or while it's looking back, shows it and does no more.
 - **Saved wood that breaks rule 1 is ignored.** If the wood is good, but any of its history is unreadable, breaks rule 1 or has shavings that don't add up to their stroke, the bar opens with that wood and no history. A tab that's open keeps its wood and history if their save is damaged or removed, and saves them again with the next change.
 - **Saves from earlier versions** open with their wood and any history that they have. Their strokes come back whole, each counting as one shaving. A set that was saved under one key is read, whole or not at all, for the bars that have no save of their own.
-- **Saving has two more limits.** If two tabs change one bar within milliseconds, one loses its change. Wood that couldn't be saved gives way if another tab carves that bar.
+- **Saving has two more limits.** If two tabs change one bar within milliseconds, one loses its change. Wood that couldn't be saved gives way if another tab carves that bar, and isn't kept as a step to undo. Its warning stays up until this tab's next change.
 - **Sounds that the browser doesn't allow yet don't pile up.** Only the latest one is played once it does, or the latest chord. So a finger's first drag or hold is silent, and the bar is heard once as it lifts.
 - **A key that types a character which isn't on a US keyboard** acts as the US key in its place. Any other goes by what it types, and the top row's digits also play by their places. One press never does two things.
-- **On a phone** of 390 by 720, the first screen has the bar, its three needles, the outlook, Undo, Take the suggested cut and Back on course. The bar doesn't move as the outlook changes. The words of advice come below those buttons, and each chart's figure stands above its columns. A tap lays no highlight over anything.
+- **On a phone** of 390 by 720, the first screen has the bar, its three needles, the outlook, Undo, Take the suggested cut and Back on course. The bar doesn't move as the outlook changes. The words of advice come below those buttons, and each chart's figure stands above its columns. A tap lays no highlight over anything. On a phone that's on its side, the needles and Undo are below the first screen.
 - **With forced colors on,** the gauges, the charts' figures and pressed buttons take the theme's colors, so a band is then its highlight color and not green.
 - **The bar is an ideal thin beam,** with no shear or twisting, so don't cut real wood from these numbers. The pitches and shapes are computed, while how loud and long each tone rings is a design choice. The picture exaggerates thickness and motion.
 
