@@ -98,7 +98,7 @@ In more detail:
 - The text that's made for a bar's save holds its wood and its nearest 300 steps each way, with their shavings, and reads back exactly. A pitch's text reads back too, and only 440, 442 and 443 are read as a pitch.
 - A bar that's opened from that text has no stroke under way. Any 300 presses of Undo, Redo and Put back a shaving give the same wood as they would have without the reload.
 - Taking in another tab's save replaces that bar's wood and history, ends any stroke on it, and leaves the other seven alone. The save is passed over only if it has the same wood, and either no history or the one that this tab would save.
-- Saves go only to the part of the browser's storage that Stet restores after a crash, and the pitch goes only under its own key. Nothing is saved while the page is waiting for that.
+- Saves go only to the part of the browser's storage that Stet restores after a crash, and the pitch goes only under its own key. Neither is saved until the page has ended its wait for newer saves.
 
 ### Where the proofs stop
 

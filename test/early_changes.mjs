@@ -18,8 +18,10 @@ async function workOnBars(lists) {
       await null
       if (deed === "click") {
         const { x, y, width, height } = bench.getBoundingClientRect()
-        const at = { clientX: x + width / 3, clientY: y + height * 0.8, pointerId: 1, bubbles: true }
-        for (const type of ["pointerdown", "pointerup"]) bench.dispatchEvent(new PointerEvent(type, at))
+        const at = { clientX: x + width / 3, clientY: y + height * 0.8 }
+        for (const type of ["pointerdown", "pointerup"]) {
+          bench.dispatchEvent(new PointerEvent(type, { ...at, pointerId: 1, bubbles: true }))
+        }
       } else if (deed.length === 1) {
         bench.dispatchEvent(new KeyboardEvent("keydown", { key: deed, bubbles: true }))
       } else {

@@ -1,5 +1,5 @@
 #!/usr/bin/env node
-// Kills a browser that has two tuned bars, and presses a key in the first moment that the bar shows.
+// Kills a browser that has two tuned bars, and presses a key as soon as the bar shows again.
 import assert from "node:assert/strict"
 import { setTimeout as sleep } from "node:timers/promises"
 import { becomesTrue, withTab } from "./support/chromium.mjs"

@@ -26,7 +26,8 @@ const pressSlowly = keys => async tab => {
 }
 
 async function dragTheMouse(tab) {
-  const [left, right] = [await tab.pointIn("#bench", 0.1, 0.8), await tab.pointIn("#bench", 0.9, 0.8)]
+  const left = await tab.pointIn("#bench", 0.1, 0.8)
+  const right = await tab.pointIn("#bench", 0.9, 0.8)
   await tab.mouse("mousePressed", "left", ["left"], left)
   for (let x = left.x; x < right.x; x += 30) {
     await tab.mouse("mouseMoved", "left", ["left"], { x, y: left.y })

@@ -29,7 +29,8 @@ await withTab(process.env.SITE, async tab => {
     assert(!colors.some(isBlue), `a tap turned ${selector} blue`)
   }
 
-  await tab.send("Input.dispatchKeyEvent", { type: "keyDown", key: "Tab", windowsVirtualKeyCode: 9 })
+  const tabKey = { type: "keyDown", key: "Tab", windowsVirtualKeyCode: 9 }
+  await tab.send("Input.dispatchKeyEvent", tabKey)
   const focus = await tab.run(() => {
     const { outlineStyle, outlineWidth } = getComputedStyle(document.activeElement)
     return [document.activeElement.ariaLabel, outlineStyle, outlineWidth]

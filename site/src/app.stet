@@ -96,8 +96,9 @@ view Outlook() {
   <p id="outlook" role="status" aria-busy={workshop.carver is not none}>
     if not workshop.offsets.is_in_tune() {
       match lookout.outlook {
-        none
-          if lookout.needs_network(:ahead) => "The outlook needs the network, and will wait for it."
+        none if lookout.needs_network(:ahead) => {
+          "The outlook needs the network, and will wait for it."
+        }
         none => "Looking ahead…"
         some(:on_course(cuts)) => {
           <strong class="on-course">"On course:"</strong>

@@ -86,8 +86,8 @@ fn wait_for_worker(job: Job) {
   }
 }
 
-// The page says so long before it asks again. A slow network may yet answer, and Chromium holds a
-// second request behind the first for 20 seconds.
+// The job counts as stalled long before it asks again. A slow network may yet answer, and Chromium
+// holds a second request behind the first for 20 seconds.
 fn give_up(job: Job) -> Bool {
   await sleep(1.5s)
   @stalled.add(job)

@@ -10,7 +10,7 @@ import ./tuning { Offsets }
 import ./vibration
 import ./wood { Profile, Section }
 
-var set = Bars(Note.all.map(bar => shelf.saved_bar(bar)), opening_pitch())
+var set = Bars(Note.all.map(bar => shelf.saved_bar(bar)), saved_pitch())
 
 live other_tabs = storage.watch(shelf.key_prefix, on.outside_change: _ = follow_other_tab())
 
@@ -20,10 +20,10 @@ task recover {
   _ = follow_other_tab()
   shelf.end_recovery()
   save_bars()
-  if @pitch != opening_pitch() { shelf.save_pitch(@pitch) }
+  if @pitch != saved_pitch() { shelf.save_pitch(@pitch) }
 }
 
-fn opening_pitch() -> Pitch { shelf.saved_pitch() else :a440 }
+fn saved_pitch() -> Pitch { shelf.saved_pitch() else :a440 }
 
 pub live pitch = @set.pitch
 

@@ -10,8 +10,8 @@ import { setTimeout as sleep } from "node:timers/promises"
 const contentTypes = { ".html": "text/html", ".js": "text/javascript", ".css": "text/css" }
 const buttonBits = { left: 1, right: 2, middle: 4 }
 
-// While `network.fault` is set, it's given the response to each request for a worker's script, which
-// is all that an open page loads. The script is sent only if it then leaves that open.
+// While `network.fault` is set, it's given the response to each request for a worker's script,
+// which is all that an open page loads. The script is sent only if it leaves that open.
 async function serve(site, network) {
   const server = createServer(async (request, response) => {
     if (request.url.includes("worker")) await network.fault?.(response, network)
@@ -162,8 +162,8 @@ function startBrowser(profile) {
 const copy = (from, to) => cp(from, to, { recursive: true, verbatimSymlinks: true })
 const remove = folder => rm(folder, { recursive: true, force: true, maxRetries: 10 })
 
-// `use` is given a tab, the network, and `crash`, which kills the browser. That gives a function that
-// opens a tab in the browser as the crash left it, each time that it's called.
+// `use` is given a tab, the network, and `crash`, which kills the browser. That gives a function
+// that opens a tab in the browser as the crash left it, each time that it's called.
 export async function withTab(site, use) {
   const network = { fault: null }
   const server = await serve(site, network)
