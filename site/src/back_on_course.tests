@@ -1,13 +1,13 @@
 // Back on course, on the page.
-import test_tabs { BrowserTab, becomes_true, css, open_tab, wait }
+import test_tabs { BrowserTab, becomes_true, css, wait }
 import ./carving { Carving }
 import ./helpers { dug, shaved_at, tuned_by_advice }
 import ./notes { Note }
 import ./saves
 import ./speaker { Speaker }
 import ./visitor {
-  SilentSpeaker, as_saved, drag_to_and_fro, drawn_profile, hold_to_minimum, open_and_press, outlook,
-  outlook_now, saved_text, short_by, steps, store_bar, store_pitch, store_text, stored_bar,
+  SilentSpeaker, drag_to_and_fro, drawn_profile, hold_to_minimum, open_page, outlook, outlook_now,
+  press_keys, saved_text, short_by, steps, store_bar, store_pitch, store_text, stored_bar,
   thickness, whole_stroke_text,
 }
 
@@ -33,15 +33,14 @@ fn dug_text(strokes: [Int]) -> Text {
   saves.encode(saves.of(bar))
 }
 
-fn open_off_course(text: Str) -> BrowserTab {
-  tab = open_and_press([])
+// Gives C4 this save, and waits until Back on course can be pressed.
+fn go_off_course(tab: BrowserTab, text: Str) {
   store_text(tab, :c4, text)
   expect outlook(tab).starts_with("Off course")
-  tab
 }
 
 test "it does nothing on course, or before the outlook is known" {
-  tab = open_and_press([])
+  tab = open_page()
   expect outlook(tab) == "On course: 77 cuts to go" and tab.is_disabled(back)
   tab.press("m")
   store_text(tab, :c4, dug_text([62]))
@@ -53,7 +52,7 @@ test "it does nothing on course, or before the outlook is known" {
 
 test "after a reload, it splits a hold at the latest wood that's on course" {
   set_time_limit(300s)
-  tab = open_and_press([])
+  tab = open_page()
   hold_to_minimum(tab)
   tab.pointer_up()
   expect outlook(tab) == short_by("255 cents")
@@ -68,7 +67,7 @@ test "after a reload, it splits a hold at the latest wood that's on course" {
 
 test "a drag that left its course and rejoined it keeps all but its last four shavings" {
   set_time_limit(300s)
-  tab = open_and_press([])
+  tab = open_page()
   drag_to_and_fro(tab)
   expect thickness(tab) == 38 and outlook(tab) == short_by("8 cents")
   tab.press("m")
@@ -90,8 +89,9 @@ test "a drag that left its course and rejoined it keeps all but its last four sh
 test "the strokes that it passes become steps to redo, in both tabs" {
   set_time_limit(120s)
   (strokes, redone) = each(([60, 2, 1, 2][..], [36, 35, 33][..]), ([61, 4][..], [33][..]))
-  tab = open_off_course(dug_text(strokes))
-  other = open_tab("/")
+  tab = open_page()
+  go_off_course(tab, dug_text(strokes))
+  other = open_page()
   tab.click(back)
   expect final_report(tab) == "Put back 4 shavings." and thickness(other) == 37
   expect steps(other, "Redo") == redone and report(tab) == ""
@@ -99,21 +99,24 @@ test "the strokes that it passes become steps to redo, in both tabs" {
 
 test "wood that's in tune counts as on course" {
   tuned = tuned_by_advice(:c4)
-  tab = open_off_course(whole_stroke_text(tuned, shaved_at(tuned, List.filled(10, 14))))
+  tab = open_page()
+  go_off_course(tab, whole_stroke_text(tuned, shaved_at(tuned, List.filled(10, 14))))
   tab.press("m")
   expect final_report(tab) == "Put back 1 shaving." and tab.is_visible("1 of 8 in tune")
 }
 
 test "a stroke that the last version saved counts as one shaving" {
-  tab = open_off_course(whole_stroke_text(Note.c4.blank(), dug(68)))
+  tab = open_page()
+  go_off_course(tab, whole_stroke_text(Note.c4.blank(), dug(68)))
   tab.click(back)
   expect final_report(tab) == "Put back 1 shaving." and thickness(tab) == 98
   expect steps(tab, "Redo") == [30]
 }
 
 test "with nothing on course in the history, it says so and changes nothing" {
-  text = each(saved_text(as_saved(dug(68))), whole_stroke_text(dug(66), dug(68)))
-  tab = open_off_course(text)
+  text = each(saved_text(dug(68)), whole_stroke_text(dug(66), dug(68)))
+  tab = open_page()
+  go_off_course(tab, text)
   tab.click(back)
   expect final_report(tab) == "Nothing in this bar's history is on course. Try Fresh bar."
   expect thickness(tab) == 30 and tab.is_disabled("Redo") and stored_bar(tab, :c4) == text
@@ -122,7 +125,8 @@ test "with nothing on course in the history, it says so and changes nothing" {
 test "while it looks, it shows its progress and leaves the wood alone" {
   set_time_limit(120s)
   text = dug_text([64])
-  tab = open_off_course(text)
+  tab = open_page()
+  go_off_course(tab, text)
   tab.click(back)
   for count in 1..=3 {
     words = "Looking back: shaving {count} of 64… Press again to stop."
@@ -146,10 +150,11 @@ test "a second press, another bar or any change calls it off, even one that's ta
     (["ctrl+z", "ctrl+shift+z"][..], dug(68)),
     (["c", "ctrl+z"][..], dug(68)),
   )
-  tab = open_off_course(dug_text([68]))
+  tab = open_page()
+  go_off_course(tab, dug_text([68]))
   tab.press("m")
   expect report(tab).starts_with("Looking back")
-  for key in keys { tab.press(key) }
+  press_keys(tab, keys)
   expect report(tab) == ""
   saved = stored_bar(tab, :c4)
   wait(1s)
@@ -160,7 +165,8 @@ test "a second press, another bar or any change calls it off, even one that's ta
 
 test "another tab's change to just the history calls it off, heard or not" {
   set_time_limit(120s)
-  tab = open_off_course(dug_text([62]))
+  tab = open_page()
+  go_off_course(tab, dug_text([62]))
   tab.click(back)
   theirs = dug_text([60, 2])
   store_text(tab, :c4, theirs, is_heard: each(true, false))
@@ -169,7 +175,8 @@ test "another tab's change to just the history calls it off, heard or not" {
 }
 
 test "a tab that learns of work as it's pressed only shows it" {
-  tab = open_off_course(dug_text([62]))
+  tab = open_page()
+  go_off_course(tab, dug_text([62]))
   store_text(tab, :c4, dug_text([60, 2]), is_heard: false)
   tab.click(back)
   wait(1s)
@@ -178,19 +185,21 @@ test "a tab that learns of work as it's pressed only shows it" {
 
 test "playing, a refused cut, a held key and work on another bar don't call it off" {
   set_time_limit(120s)
-  tab = open_off_course(dug_text([68]))
+  tab = open_page()
+  go_off_course(tab, dug_text([68]))
   tab.key_down("m")
   tab.key_repeat("m")
   tab.key_up("m")
-  for key in ["a", "x", "ctrl+shift+z"] { tab.press(key) }
+  press_keys(tab, ["a", "x", "ctrl+shift+z"])
   tab.click("C4")
-  store_bar(tab, :d4, as_saved(tuned_by_advice(:d4)))
+  store_bar(tab, :d4, tuned_by_advice(:d4))
   expect final_report(tab) == "Put back 7 shavings."
 }
 
 test "it stops the apprentice, and takes back its cuts too" {
   set_time_limit(120s)
-  tab = open_off_course(dug_text([62]))
+  tab = open_page()
+  go_off_course(tab, dug_text([62]))
   tab.click("Let the apprentice carve")
   wait(300ms)
   tab.click(back)
@@ -203,7 +212,8 @@ test "it stops the apprentice, and takes back its cuts too" {
 test "a new pitch calls it off, and the pitch that's already chosen doesn't" {
   set_time_limit(120s)
   (pitch, words, left) = each(("442 Hz", "", 34), ("440 Hz", "Put back 3 shavings.", 37))
-  tab = open_off_course(dug_text([64]))
+  tab = open_page()
+  go_off_course(tab, dug_text([64]))
   tab.click(back)
   tab.click(pitch)
   wait(3s)
@@ -212,7 +222,8 @@ test "a new pitch calls it off, and the pitch that's already chosen doesn't" {
 
 test "another tab's pitch calls it off, heard or not" {
   set_time_limit(120s)
-  tab = open_off_course(dug_text([62]))
+  tab = open_page()
+  go_off_course(tab, dug_text([62]))
   tab.click(back)
   store_pitch(tab, "443", is_heard: each(true, false))
   wait(1s)
@@ -221,7 +232,7 @@ test "another tab's pitch calls it off, heard or not" {
 
 test "it goes back further at a pitch that needs more wood, and a new pitch clears what it found" {
   set_time_limit(300s)
-  tab = open_and_press([])
+  tab = open_page()
   drag_to_and_fro(tab)
   tab.press_in("442 Hz", "enter")
   expect outlook(tab) == short_by("7 cents")

@@ -1,6 +1,6 @@
-import test_tabs { open_tab, wait }
+import test_tabs { wait }
 import ./speaker { Speaker }
-import ./visitor { SilentSpeaker, heard, heights }
+import ./visitor { SilentSpeaker, heard, heights, open_page }
 
 with test_tabs, Speaker = SilentSpeaker {}
 
@@ -16,12 +16,13 @@ fn still_points(outline: [F64]) -> Int {
 }
 
 test "the three tones are pictured with two, three and four still points" {
-  tab = open_tab("/")
+  tab = open_page()
   expect Tone.all.map(tone => still_points(heights(tab, ".tone-{tone.name} .bent"))) == [2, 3, 4]
 }
 
 test "a tone can be heard alone, while the bar flexes in its shape and then rests" {
-  tab = open_tab("/")
+  tab = open_page()
+  tab.set_frame_rate(60)
   at_rest = heights(tab, "#bench .wood")
   tab.click("Hear the first overtone")
   expect Speaker.ring.calls[0].args.partials.map(it => it.hertz.round()) == [1901.0]
@@ -32,7 +33,8 @@ test "a tone can be heard alone, while the bar flexes in its shape and then rest
 }
 
 test "the bench flexes only for its own bar" {
-  tab = open_tab("/")
+  tab = open_page()
+  tab.set_frame_rate(60)
   at_rest = heights(tab, "#bench .wood")
   tab.press("s")
   tab.click("Hear the goal")

@@ -1,12 +1,12 @@
 // Undo and Redo through reloads, other tabs and damaged saves. Full histories, and a storage that's
 // nearly full, are tried on the built page, in test/long_history.mjs and test/storage.mjs.
-import test_tabs { BrowserTab, becomes_true, open_tab, role, wait }
-import ./helpers { tuned_by_advice }
+import test_tabs { BrowserTab, becomes_true, role, wait }
+import ./helpers { even_bar, tuned_by_advice }
 import ./notes { Note }
 import ./speaker { Speaker }
 import ./visitor {
-  SilentSpeaker, as_saved, drawn_profile, open_and_press, point_under, saved_text, steps,
-  store_text, stored_bar, thickness,
+  SilentSpeaker, drawn_profile, open_page, point_under, press_keys, saved_text, steps, store_text,
+  stored_bar, thickness,
 }
 
 with test_tabs, Speaker = SilentSpeaker {}
@@ -23,7 +23,7 @@ fn with_thin_step(tab: BrowserTab) -> Text {
 
 test "a tuned bar that was swapped for a fresh one can be brought back after a reload" {
   set_time_limit(120s)
-  tab = open_and_press([])
+  tab = open_page()
   tab.click("Let the apprentice carve")
   expect becomes_true(20s, () => tab.is_visible("1 of 8 in tune"))
   tab.click("Fresh bar")
@@ -36,15 +36,17 @@ test "a tuned bar that was swapped for a fresh one can be brought back after a r
 }
 
 test "Undo and Redo both go on after a reload, or in a new tab" {
-  var tab = open_and_press(["x", "x", "x", undo])
-  if each(true, false) { tab.reload() } else { tab = open_tab("/") }
+  var tab = open_page()
+  press_keys(tab, ["x", "x", "x", undo])
+  if each(true, false) { tab.reload() } else { tab = open_page() }
   expect thickness(tab) == 96
   expect steps(tab, "Redo") == [95]
   expect steps(tab, "Undo") == [96, 97, 98]
 }
 
 test "a stroke that a reload cuts short is one step" {
-  tab = open_and_press(["x"])
+  tab = open_page()
+  tab.press("x")
   point_under(tab, 14)
   tab.pointer_down()
   wait(1s)
@@ -57,7 +59,7 @@ test "a stroke that a reload cuts short is one step" {
 }
 
 test "Undo takes back the latest stroke, whichever tab made it" {
-  tabs = [open_and_press([]), open_and_press([])]
+  tabs = [open_page(), open_page()]
   for (i, key, left) in [(0, "x", 97), (0, "x", 96), (1, "x", 95), (0, undo, 96), (1, redo, 95)] {
     tabs[i].press(key)
     expect tabs.all(tab => thickness(tab) == left)
@@ -66,9 +68,10 @@ test "Undo takes back the latest stroke, whichever tab made it" {
 
 test "a tab that learns of work as Undo or Redo is pressed only shows it, even on the same wood" {
   (cuts, shown, earlier) = each((4, 95, [96, 97, 98][..]), (2, 97, [98][..]))
-  tab = open_and_press(["x", "x", undo])
-  other = open_tab("/", browser: "other")
-  for key in List.filled(cuts + 1, "x") + [undo, undo] { other.press(key) }
+  tab = open_page()
+  press_keys(tab, ["x", "x", undo])
+  other = open_page(browser: "other")
+  press_keys(other, List.filled(cuts + 1, "x") + [undo, undo])
   store_text(tab, :c4, c4_text(other), is_heard: false)
   tab.click(each("Undo", "Redo"))
   expect thickness(tab) == shown
@@ -77,45 +80,46 @@ test "a tab that learns of work as Undo or Redo is pressed only shows it, even o
 }
 
 test "Undo goes ahead if the work that it learns of is on another bar" {
-  tab = open_and_press(["x"])
-  store_text(tab, :d4, saved_text(List.filled(29, 60)), is_heard: false)
+  tab = open_page()
+  tab.press("x")
+  store_text(tab, :d4, saved_text(even_bar(60)), is_heard: false)
   expect steps(tab, "Undo") == [98]
 }
 
 test "a history that's too thin anywhere is dropped, and costs no wood and no other history" {
-  closed = open_and_press(["x", "x", "n", "x", "x"])
+  closed = open_page()
+  press_keys(closed, ["x", "x", "n", "x", "x"])
   store_text(closed, :c4, with_thin_step(closed), is_heard: false)
   closed.close()
-  tab = open_tab("/")
+  tab = open_page()
   expect thickness(tab) == 96 and tab.is_disabled("Undo") and tab.is_disabled("Redo")
   tab.press("n")
   expect thickness(tab) == 96 and steps(tab, "Undo") == [97, 98]
 }
 
 test "an open tab keeps its history if the saved one goes bad, and saves it again" {
-  tab = open_and_press(["x", "x", undo])
+  tab = open_page()
+  press_keys(tab, ["x", "x", undo])
   good = c4_text(tab)
-  bad = each(
-    with_thin_step(tab),
-    good.first_bytes(good.size - 9),
-    saved_text(as_saved(drawn_profile(tab))),
-  )
+  bad = each(with_thin_step(tab), good.first_bytes(good.size - 9), saved_text(drawn_profile(tab)))
   store_text(tab, :c4, bad, is_heard: each(true, false))
-  for key in ["n", "x", "b"] { tab.press(key) }
+  press_keys(tab, ["n", "x", "b"])
   expect c4_text(tab) == good
   expect steps(tab, "Redo") == [96] and steps(tab, "Undo") == [97, 98]
 }
 
 test "other wood that comes with no good history isn't given this tab's" {
-  tab = open_and_press(["x", "x", undo])
-  other = open_tab("/", browser: "other")
+  tab = open_page()
+  press_keys(tab, ["x", "x", undo])
+  other = open_page(browser: "other")
   for _ in 0..4 { other.press("x") }
-  store_text(tab, :c4, each(with_thin_step(other), saved_text(as_saved(drawn_profile(other)))))
+  store_text(tab, :c4, each(with_thin_step(other), saved_text(drawn_profile(other))))
   expect thickness(tab) == 94 and tab.is_disabled("Undo") and tab.is_disabled("Redo")
 }
 
 test "wood that couldn't be saved outlasts a change to the older wood's saved history" {
-  tab = open_and_press(["x"])
+  tab = open_page()
+  tab.press("x")
   tab.set_storage_full(true)
   tab.press("x")
   tab.set_storage_full(false)
@@ -127,7 +131,7 @@ test "wood that couldn't be saved outlasts a change to the older wood's saved hi
 }
 
 test "the notice of a failed save goes once Undo is back at the saved wood" {
-  tab = open_and_press([])
+  tab = open_page()
   tab.set_storage_full(true)
   tab.press("x")
   expect tab.has_text(role(:alert), "couldn't be saved")

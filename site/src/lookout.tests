@@ -1,9 +1,9 @@
 import test_tabs { BrowserTab, becomes_true, css, wait }
-import ./helpers { dug, tuned_by_advice }
+import ./helpers { dug }
 import ./speaker { Speaker }
 import ./visitor {
-  SilentSpeaker, as_saved, open_and_press, open_with, outlook, outlook_now, point_under, short_by,
-  store_bar, thickness,
+  SilentSpeaker, open_page, outlook, outlook_now, point_under, press_keys, short_by, store_bar,
+  thickness,
 }
 
 with test_tabs, Speaker = SilentSpeaker {}
@@ -11,7 +11,7 @@ with test_tabs, Speaker = SilentSpeaker {}
 fn marked(tab: BrowserTab) -> List<Text> { tab.texts(css(".slot:has(.mark) b")) }
 
 test "each fresh bar has its own count, which follows a suggested cut at once" {
-  tab = open_and_press([])
+  tab = open_page()
   expect outlook_now(tab) == "Looking ahead…" and outlook(tab) == "On course: 77 cuts to go"
   tab.press("n")
   expect outlook_now(tab) == "Looking ahead…" and outlook(tab) == "On course: 70 cuts to go"
@@ -24,7 +24,7 @@ test "each fresh bar has its own count, which follows a suggested cut at once" {
 
 test "just as many suggested cuts as it says tune the bar, which then has no outlook" {
   set_time_limit(120s)
-  tab = open_with([as_saved(dug(61))])
+  tab = open_page(woods: [dug(61)])
   expect outlook(tab) == "On course: 49 cuts to go"
   for left in reverse 1..=49 {
     expect outlook_now(tab) == "On course: {left.with_noun("cut", "cuts")} to go"
@@ -36,8 +36,7 @@ test "just as many suggested cuts as it says tune the bar, which then has no out
 
 test "off course, the apprentice carries on, and stops where the outlook says" {
   set_time_limit(120s)
-  tab = open_with([as_saved(dug(62))])
-  tab.set_frame_rate(4)
+  tab = open_page(woods: [dug(62)])
   expect outlook(tab) == short_by("4 cents")
   always(
     () => outlook_now(tab) == short_by("4 cents"),
@@ -50,7 +49,7 @@ test "off course, the apprentice carries on, and stops where the outlook says" {
 }
 
 test "an apprentice who starts before the outlook is known soon counts down" {
-  tab = open_and_press([])
+  tab = open_page()
   tab.click("Let the apprentice carve")
   expect outlook_now(tab) == "Looking ahead…"
   wait(1s)
@@ -59,7 +58,8 @@ test "an apprentice who starts before the outlook is known soon counts down" {
 
 test "one shaving too many marks the bar in the set, until it's undone" {
   set_time_limit(120s)
-  tab = open_and_press(List.filled(61, "x"))
+  tab = open_page()
+  press_keys(tab, List.filled(61, "x"))
   expect thickness(tab) == 37 and outlook(tab) == "On course: 49 cuts to go"
   tab.press("x")
   expect outlook_now(tab) == "Looking ahead…"
@@ -72,33 +72,33 @@ test "one shaving too many marks the bar in the set, until it's undone" {
   tab.press("n")
   wait(3s)
   expect marked(tab) == ["C4"]
-  for key in ["b", "ctrl+z"] { tab.press(key) }
+  press_keys(tab, ["b", "ctrl+z"])
   expect marked(tab).is_empty()
   expect outlook(tab) == "On course: 49 cuts to go" and marked(tab).is_empty()
 }
 
 test "wood that changes while its outlook is being worked out never gets the earlier wood's" {
   set_time_limit(120s)
-  tab = open_with([as_saved(dug(61))])
+  tab = open_page(woods: [dug(61)])
   wait(each(100ms, 195ms, 205ms, 215ms))
-  if each(true, false) { tab.press("x") } else { store_bar(tab, :c4, as_saved(dug(62))) }
+  if each(true, false) { tab.press("x") } else { store_bar(tab, :c4, dug(62)) }
   expect outlook(tab) == short_by("4 cents")
 }
 
 test "an answer that comes too late doesn't displace the one that's shown" {
-  tab = open_with([as_saved(dug(61))])
+  tab = open_page(woods: [dug(61)])
   wait(3s)
   tab.press("x")
 
   // With another bar still to look at, going back doesn't stop the work that's under way.
-  store_bar(tab, :d4, as_saved(dug(61)))
+  store_bar(tab, :d4, dug(61))
   wait(205ms)
   tab.press("ctrl+z")
   always(() => outlook_now(tab) == "On course: 49 cuts to go", () => wait(1s))
 }
 
 test "a pause in a stroke shows the outlook" {
-  tab = open_with([as_saved(dug(67))])
+  tab = open_page(woods: [dug(67)])
   point_under(tab, 14)
   tab.pointer_down()
   expect outlook(tab) == short_by("255 cents")
@@ -106,7 +106,7 @@ test "a pause in a stroke shows the outlook" {
 
 test "at any width, the bar and the set stay put as the outlook changes" {
   set_time_limit(120s)
-  tab = open_with([as_saved(dug(68))])
+  tab = open_page(woods: [dug(68)])
   tab.resize(each(320, 600, 1000, 1280), 800)
   fixed = css("#bench, .tools button, .bar")
   places = tab.bounding_boxes(fixed)

@@ -1,24 +1,24 @@
-import test_tabs { css, open_tab }
-import ./visitor { SilentSpeaker, heard }
+import test_tabs { css }
+import ./visitor { SilentSpeaker, heard, open_page }
 
 with test_tabs, Speaker = SilentSpeaker {}
 
 test "each key strikes its own bar, and leaves the bench alone" {
-  tab = open_tab("/")
+  tab = open_page()
   for key in each("asdfghjk", "12345678").chars { tab.press("{key}") }
   expect heard() == Note.all.map(note => "rough {note.label}")
   expect tab.texts(css(".summary h2")) == ["On the bench C4"]
 }
 
 test "a bar sounds once for a click, and once for Enter" {
-  tab = open_tab("/")
+  tab = open_page()
   tab.click("G4")
   tab.press_in("B4", "enter")
   expect heard() == ["rough G4", "rough B4"]
 }
 
 test "a held key strikes once, and the browser's shortcuts don't strike" {
-  tab = open_tab("/")
+  tab = open_page()
   tab.key_down("d")
   tab.key_repeat("d")
   tab.key_up("d")

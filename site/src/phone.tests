@@ -1,23 +1,15 @@
 // The first screen of a phone.
-import test_tabs { BrowserTab, becomes_true, css, open_blank_tab }
+import test_tabs { BrowserTab, becomes_true, css }
 import ./helpers { even_bar, shaved_at, tuned_by_advice }
 import ./notes { Note }
 import ./speaker { Speaker }
 import ./visitor {
-  SilentSpeaker, as_saved, chosen_pitch, drag_to_and_fro, outlook, outlook_now, short_by, store_bar,
+  Screen, SilentSpeaker, chosen_pitch, drag_to_and_fro, open_page, outlook, outlook_now, short_by,
+  store_bar,
 }
+import ./wood { Profile }
 
 with test_tabs, Speaker = SilentSpeaker {}
-
-// A touch screen gets larger buttons.
-fn open_phone(has_touch: Bool = true) -> BrowserTab {
-  tab = open_blank_tab()
-  if has_touch { tab.add_touch_screen() }
-  tab.visit("/")
-  tab.resize(390, 720)
-  tab.set_frame_rate(4)
-  tab
-}
 
 fn expect_bench_in_sight(tab: BrowserTab) {
   boxes = tab.bounding_boxes(css("#bench, .needle, #outlook, #search"))
@@ -32,7 +24,7 @@ fn expect_bench_in_sight(tab: BrowserTab) {
 
 test "the bar, its needles, Undo and the suggested cut are in sight, rough or tuned" {
   set_time_limit(120s)
-  tab = open_phone(has_touch: each(false, true))
+  tab = open_page(screen: each(Screen.narrow_window, Screen.phone))
   expect_bench_in_sight(tab)
   tab.click("Let the apprentice carve")
   expect becomes_true(20s, () => tab.is_visible("1 of 8 in tune"))
@@ -41,7 +33,7 @@ test "the bar, its needles, Undo and the suggested cut are in sight, rough or tu
 
 test "so are the outlook and Back on course, and nothing moves as the outlook changes" {
   set_time_limit(180s)
-  tab = open_phone(has_touch: each(false, true))
+  tab = open_page(screen: each(Screen.narrow_window, Screen.phone))
   fixed = css("#bench, .track, .tools button")
   places = tab.bounding_boxes(fixed)
   expect outlook(tab) == "On course: 77 cuts to go" and tab.bounding_boxes(fixed) == places
@@ -58,7 +50,7 @@ test "so are the outlook and Back on course, and nothing moves as the outlook ch
 
 test "each pitch can be chosen, below a first screen that keeps its places" {
   set_time_limit(120s)
-  tab = open_phone(has_touch: each(false, true))
+  tab = open_page(screen: each(Screen.narrow_window, Screen.phone))
   expect_bench_in_sight(tab)
   for box in tab.bounding_boxes(css(".pitch button")) {
     expect box.y >= 720.0 and box.x >= 0.0 and box.x + box.width <= 390.0
@@ -80,21 +72,21 @@ fn places_on_page(tab: BrowserTab) -> List<(F64, F64)> {
 }
 
 // The last two give the longest figures.
-const shapes: List<List<Int>> = [
-  as_saved(even_bar(30)),
-  as_saved(shaved_at(even_bar(100), List.filled(70, 14))),
+const shapes: List<Profile> = [
+  even_bar(30),
+  shaved_at(even_bar(100), List.filled(70, 14)),
   List.filled_by(29, i => if 9 <= i <= 19 { 100 } else { 31 }),
   List.filled_by(29, i => if i == 14 { 31 } else { 100 }),
 ]
 
 test "they keep their places, whatever the wood and the advice" {
   set_time_limit(120s)
-  tab = open_phone()
+  tab = open_page(screen: :phone)
   places = tab.bounding_boxes(css("#bench, .track, .tools button"))
-  for bar in Note.all { store_bar(tab, bar, as_saved(tuned_by_advice(bar))) }
+  for bar in Note.all { store_bar(tab, bar, tuned_by_advice(bar)) }
   expect tab.is_visible("You've made a marimba!")
   for bar in [Note.c4, Note.c5] {
-    for shape in [as_saved(tuned_by_advice(bar))] + shapes {
+    for shape in [tuned_by_advice(bar)] + shapes {
       store_bar(tab, bar, shape)
       expect_bench_in_sight(tab)
       expect tab.bounding_boxes(css("#bench, .track, .tools button")) == places
@@ -105,7 +97,7 @@ test "they keep their places, whatever the wood and the advice" {
 }
 
 test "the notice of a failed save covers none of them" {
-  tab = open_phone()
+  tab = open_page(screen: :phone)
   tab.set_storage_full(true)
   tab.press("x")
   notice = tab.bounding_box(css(".unsaved"))
@@ -116,7 +108,7 @@ test "the notice of a failed save covers none of them" {
 
 test "all along the bar, the charts' figures are as large as other small text, and stand clear" {
   set_time_limit(120s)
-  tab = open_phone()
+  tab = open_page(screen: :phone)
   width = each(320, 390, 560)
   tab.resize(width, 720)
   if each(false, true) { store_bar(tab, :c4, shapes[3]) }

@@ -4,8 +4,8 @@ import ./helpers { dug, shaved_at, tuned_by_advice }
 import ./notes { Note }
 import ./speaker { Speaker }
 import ./visitor {
-  SilentSpeaker, as_saved, chosen_pitch, drawn_profile, open_and_press, open_with, outlook,
-  outlook_now, point_under, short_by, steps,
+  SilentSpeaker, chosen_pitch, drawn_profile, open_page, outlook, outlook_now, point_under,
+  press_keys, short_by, steps,
 }
 
 with test_tabs, Speaker = SilentSpeaker {}
@@ -18,7 +18,7 @@ fn last_sound() -> List<F64> {
 }
 
 test "the goal, the main note and the error follow the pitch, and the overtones don't" {
-  tab = open_and_press([])
+  tab = open_page()
   expect tab.is_visible(role(:group, "Concert pitch")) and chosen_pitch(tab) == "440 Hz"
   expect tab.texts(css(".pitch button")) == ["440 Hz", "442 Hz", "443 Hz"]
   for (pitch, goal, sharp, error) in [
@@ -35,7 +35,7 @@ test "the goal, the main note and the error follow the pitch, and the overtones 
 }
 
 test "Hear the goal follows the pitch, and a bar sounds as its wood does" {
-  tab = open_and_press([])
+  tab = open_page()
   for button in ["A4", "Strike"] { tab.click(button) }
   struck = last_sound()
   for button in ["442 Hz", "Hear the goal"] { tab.click(button) }
@@ -47,7 +47,7 @@ test "Hear the goal follows the pitch, and a bar sounds as its wood does" {
 }
 
 test "a set that was finished at 440 has one bar out at 442, and none back at 440" {
-  tab = open_with(Note.all.map(note => as_saved(tuned_by_advice(note))))
+  tab = open_page(woods: Note.all.map(note => tuned_by_advice(note)))
   tab.click("442 Hz")
   expect tab.is_visible("7 of 8 in tune") and offsets(tab)[0] == "3 cents sharp"
   tab.click("Carve A4 next")
@@ -58,7 +58,7 @@ test "a set that was finished at 440 has one bar out at 442, and none back at 44
 
 test "the apprentice tunes to the chosen pitch, in as many cuts as the outlook says" {
   set_time_limit(120s)
-  tab = open_and_press([])
+  tab = open_page()
   tab.click("442 Hz")
   expect outlook(tab) == "On course: 76 cuts to go"
   tab.click("Let the apprentice carve")
@@ -71,7 +71,7 @@ test "the apprentice tunes to the chosen pitch, in as many cuts as the outlook s
 }
 
 test "it stops the apprentice, and a tune goes on" {
-  tab = open_and_press([])
+  tab = open_page()
   for button in ["Ode to Joy", "Let the apprentice carve"] { tab.click(button) }
   wait(300ms)
   tab.click("443 Hz")
@@ -85,7 +85,7 @@ test "it stops the apprentice, and a tune goes on" {
 
 test "a drag ends at a new pitch, and goes on at the one that's already chosen" {
   (pitch, cuts) = each(("442 Hz", 2), ("440 Hz", 3))
-  tab = open_and_press([])
+  tab = open_page()
   point_under(tab, 10)
   tab.pointer_down()
   point_under(tab, 12)
@@ -97,20 +97,20 @@ test "a drag ends at a new pitch, and goes on at the one that's already chosen" 
 }
 
 test "Tab, Enter and Space choose a pitch, and the other keys still carve and play" {
-  tab = open_and_press([])
+  tab = open_page()
   tab.focus("Hear the second overtone")
-  for key in ["tab", "tab", "enter"] { tab.press(key) }
+  press_keys(tab, ["tab", "tab", "enter"])
   expect chosen_pitch(tab) == "442 Hz"
-  for key in ["tab", "space"] { tab.press(key) }
+  press_keys(tab, ["tab", "space"])
   expect chosen_pitch(tab) == "443 Hz"
-  for key in ["shift+tab", "shift+tab", "enter", "right", "x", "4"] { tab.press(key) }
+  press_keys(tab, ["shift+tab", "shift+tab", "enter", "right", "x", "4"])
   expect chosen_pitch(tab) == "440 Hz" and drawn_profile(tab) == shaved_at(Note.c4.blank(), [15])
   expect Speaker.ring.calls.size == 2
 }
 
 test "the outlook is never that of an earlier pitch, even one that was being worked out" {
   set_time_limit(120s)
-  tab = open_with([as_saved(dug(62))])
+  tab = open_page(woods: [dug(62)])
   wait(each(100ms, 205ms, 3s))
   tab.click("443 Hz")
   expect outlook_now(tab) == "Looking ahead…" and tab.is_disabled("Back on course")
@@ -122,7 +122,7 @@ test "the outlook is never that of an earlier pitch, even one that was being wor
 test "a bar that's off the bench is marked just while the pitch puts it off course" {
   set_time_limit(120s)
   hollowed = shaved_at(Note.c4.blank(), List.filled_by(56, i => [12, 14, 16, 14][i % 4]))
-  tab = open_with([as_saved(hollowed)])
+  tab = open_page(woods: [hollowed])
   tab.press("n")
   for (pitch, marked) in [("440 Hz", ""), ("442 Hz", "C4"), ("440 Hz", "")] {
     tab.click(pitch)
@@ -133,5 +133,5 @@ test "a bar that's off the bench is marked just while the pitch puts it off cour
 }
 
 test "the workshop notes explain it" {
-  expect open_and_press([]).has_text(css(".guide"), "Concert pitch is the A that")
+  expect open_page().has_text(css(".guide"), "Concert pitch is the A that")
 }

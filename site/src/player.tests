@@ -1,11 +1,11 @@
-import test_tabs { open_tab, wait }
+import test_tabs { wait }
 import ./speaker { Speaker }
-import ./visitor { SilentSpeaker, heard }
+import ./visitor { SilentSpeaker, heard, open_page }
 
 with test_tabs, Speaker = SilentSpeaker {}
 
 test "a tune plays in time, and stops when it's pressed again" {
-  tab = open_tab("/")
+  tab = open_page()
   tab.click("Row, Row, Row Your Boat")
   wait(1800ms)
   tab.click("Row, Row, Row Your Boat")
@@ -14,7 +14,7 @@ test "a tune plays in time, and stops when it's pressed again" {
 }
 
 test "a second tune replaces the first, and the keys still play" {
-  tab = open_tab("/")
+  tab = open_page()
   tab.click("Row, Row, Row Your Boat")
   tab.click("Ode to Joy")
   tab.press("k")
@@ -23,8 +23,7 @@ test "a second tune replaces the first, and the keys still play" {
 }
 
 test "a tune comes round again on the carved bar, unless it's switched to uncarved ones" {
-  tab = open_tab("/")
-  tab.set_frame_rate(4)
+  tab = open_page()
   tab.click("Row, Row, Row Your Boat")
   tab.click("Let the apprentice carve")
   wait(9200ms)

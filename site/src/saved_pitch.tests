@@ -4,14 +4,15 @@ import ./helpers { dug }
 import ./notes { Note }
 import ./speaker { Speaker }
 import ./visitor {
-  SilentSpeaker, chosen_pitch, drawn_profile, open_and_press, steps, store_pitch, stored_bar,
+  SilentSpeaker, chosen_pitch, drawn_profile, open_page, press_keys, steps, store_pitch, stored_bar,
   stored_pitch, thickness,
 }
 
 with test_tabs, Speaker = SilentSpeaker {}
 
 test "the pitch outlasts a reload, and isn't a step in the history" {
-  tab = open_and_press(["x", "x", "x", "ctrl+z"])
+  tab = open_page()
+  press_keys(tab, ["x", "x", "x", "ctrl+z"])
   saved = stored_bar(tab, :c4)
   tab.click("443 Hz")
   expect stored_bar(tab, :c4) == saved
@@ -22,14 +23,15 @@ test "the pitch outlasts a reload, and isn't a step in the history" {
 }
 
 test "nothing more is saved for someone who never leaves 440" {
-  tab = open_and_press(["x"])
+  tab = open_page()
+  tab.press("x")
   tab.click("440 Hz")
   expect tab.stored_keys(:unsent) == ["marimba/C4"]
 }
 
 test "another tab follows the pitch, and a bad save opens at 440 and costs no wood" {
   set_time_limit(120s)
-  (first, second) = (open_and_press([]), open_and_press([]))
+  (first, second) = (open_page(), open_page())
   first.press("x")
   first.click("442 Hz")
   expect chosen_pitch(second) == "442 Hz" and second.texts(css(".goal"))[0] == "Goal 263 Hz"
@@ -43,7 +45,8 @@ test "another tab follows the pitch, and a bad save opens at 440 and costs no wo
 
 test "a new pitch stops the apprentices of both tabs, and each turn is one step" {
   set_time_limit(120s)
-  tabs = [open_and_press([]), open_and_press(["n"])]
+  tabs = [open_page(), open_page()]
+  tabs[1].press("n")
   for tab in tabs { tab.click("Let the apprentice carve") }
   wait(300ms)
   tabs[1].click("443 Hz")
@@ -58,7 +61,8 @@ test "a new pitch stops the apprentices of both tabs, and each turn is one step"
 
 test "a tab that learns of a pitch as it works takes no cut, but does undo" {
   (key, shavings) = each(("c", 1), ("x", 1), ("ctrl+z", 0))
-  tab = open_and_press(["x"])
+  tab = open_page()
+  tab.press("x")
   store_pitch(tab, "443", is_heard: false)
   tab.press(key)
   expect chosen_pitch(tab) == "443 Hz" and stored_pitch(tab) == "443"
@@ -67,7 +71,7 @@ test "a tab that learns of a pitch as it works takes no cut, but does undo" {
 
 test "a choice replaces an earlier one that this tab hasn't heard of" {
   hertz = each("440", "442", "443")
-  tab = open_and_press([])
+  tab = open_page()
   store_pitch(tab, "443", is_heard: false)
   tab.click("{hertz} Hz")
   tab.press("x")
@@ -75,7 +79,7 @@ test "a choice replaces an earlier one that this tab hasn't heard of" {
 }
 
 test "a pitch that can't be saved holds through carving, until a reload or another tab's choice" {
-  (tab, other) = (open_and_press([]), open_and_press([]))
+  (tab, other) = (open_page(), open_page())
   tab.click("442 Hz")
   tab.set_storage_full(true)
   tab.click("443 Hz")

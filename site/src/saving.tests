@@ -1,19 +1,13 @@
 // The ways in which saved wood could be lost. These tests find what a tab has stored by looking, so
 // they hold however the saves are laid out.
 import random
-import test_tabs { BrowserTab, TabStorageArea, open_tab }
+import test_tabs { BrowserTab, TabStorageArea }
 import ./helpers { shaved_at }
 import ./notes { Note }
 import ./speaker { Speaker }
-import ./visitor { SilentSpeaker, drawn_profile }
+import ./visitor { SilentSpeaker, drawn_profile, open_page }
 
 with test_tabs, Speaker = SilentSpeaker {}
-
-fn open_page(browser: Str = "tab") -> BrowserTab {
-  tab = open_tab("/", browser: browser)
-  tab.set_frame_rate(4)
-  tab
-}
 
 data Entry { area: TabStorageArea, name: Text, text: Text }
 

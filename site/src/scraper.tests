@@ -1,15 +1,16 @@
-import test_tabs { css, open_tab, wait }
+import test_tabs { css, wait }
 import ./advice
 import ./helpers { shaved_at }
 import ./notes { Note }
 import ./visitor {
-  SilentSpeaker, as_saved, click_under, drawn_profile, heard, heights, open_with, point_under,
+  SilentSpeaker, click_under, drawn_profile, heard, heights, hold_to_minimum, open_page,
+  point_under,
 }
 
 with test_tabs, Speaker = SilentSpeaker {}
 
 test "a click under the bar takes one shaving, and taps the bar" {
-  tab = open_tab("/")
+  tab = open_page()
   click_under(tab, 9)
   wait(1s)
   expect drawn_profile(tab) == shaved_at(Note.c4.blank(), [9])
@@ -19,7 +20,7 @@ test "a click under the bar takes one shaving, and taps the bar" {
 }
 
 test "a click on top strikes the bar, and carves nothing" {
-  tab = open_tab("/")
+  tab = open_page()
   tab.point_at(css("#bench"), 279.0, 66.0)
   tab.pointer_down()
   point_under(tab, 20)
@@ -31,7 +32,7 @@ test "a click on top strikes the bar, and carves nothing" {
 }
 
 test "a drag there and back is one stroke to undo and redo" {
-  tab = open_tab("/")
+  tab = open_page()
   point_under(tab, 10)
   tab.pointer_down()
   point_under(tab, 17)
@@ -48,11 +49,9 @@ test "a drag there and back is one stroke to undo and redo" {
 
 test "holding still digs to the safe minimum and no further" {
   set_time_limit(120s)
-  tab = open_tab("/")
-  tab.set_frame_rate(4)
-  point_under(tab, 14)
-  tab.pointer_down()
-  wait(10s)
+  tab = open_page()
+  hold_to_minimum(tab)
+  wait(3s)
   tab.pointer_up()
   expect drawn_profile(tab).min() == 30
   expect tab.texts(css("#thickness")) == ["30 shavings, the minimum"]
@@ -63,7 +62,7 @@ test "holding still digs to the safe minimum and no further" {
 }
 
 test "each bar has its own history, and a fresh bar can be undone" {
-  tab = open_tab("/")
+  tab = open_page()
   click_under(tab, 3)
   tab.click("E4")
   expect tab.is_disabled("Undo") and tab.is_disabled("Fresh bar")
@@ -75,7 +74,7 @@ test "each bar has its own history, and a fresh bar can be undone" {
 }
 
 test "a stroke doesn't carry over to another bar" {
-  tab = open_tab("/")
+  tab = open_page()
   point_under(tab, 14)
   tab.pointer_down()
   tab.press_in("D4", "enter")
@@ -86,7 +85,7 @@ test "a stroke doesn't carry over to another bar" {
 }
 
 test "a second finger doesn't carve, and an interrupted touch stops digging" {
-  tab = open_tab("/")
+  tab = open_page()
   tab.finger_down(css("#bench"), 380.0, 200.0)
   tab.finger_down(css("#bench"), 100.0, 200.0, finger: 2)
   tab.cancel_touch()
@@ -95,7 +94,7 @@ test "a second finger doesn't carve, and an interrupted touch stops digging" {
 }
 
 test "a second finger can't drag the scraper, or end the first one's stroke" {
-  tab = open_tab("/")
+  tab = open_page()
   tab.finger_down(css("#bench"), 380.0, 200.0)
   tab.finger_down(css("#bench"), 100.0, 200.0, finger: 2)
   tab.finger_move(css("#bench"), 200.0, 200.0, finger: 2)
@@ -112,7 +111,7 @@ test "a held scraper stops as soon as the bar is in tune" {
     last_cut = section
   }
 
-  tab = open_with([as_saved(nearly)])
+  tab = open_page(woods: [nearly])
   point_under(tab, last_cut)
   tab.pointer_down()
   wait(2s)
@@ -120,7 +119,7 @@ test "a held scraper stops as soon as the bar is in tune" {
 }
 
 test "the scraper is let go each time that the window loses the focus" {
-  tab = open_tab("/")
+  tab = open_page()
   for section in [5, 20] {
     point_under(tab, section)
     tab.pointer_down()
@@ -135,7 +134,7 @@ test "the scraper is let go each time that the window loses the focus" {
 }
 
 test "a drag that's let go outside the picture ends there" {
-  tab = open_tab("/")
+  tab = open_page()
   point_under(tab, 14)
   tab.pointer_down()
   tab.point_at(css("#bench"), 380.0, 400.0)
@@ -146,7 +145,7 @@ test "a drag that's let go outside the picture ends there" {
 }
 
 test "a click that opens a menu carves nothing" {
-  tab = open_tab("/")
+  tab = open_page()
   point_under(tab, 14)
   tab.right_click(css("#bench"))
   tab.key_down("ctrl")
@@ -155,7 +154,7 @@ test "a click that opens a menu carves nothing" {
 }
 
 test "the keys play in the middle of a drag, which is still one stroke" {
-  tab = open_tab("/")
+  tab = open_page()
   point_under(tab, 10)
   tab.pointer_down()
   tab.press("g")

@@ -9,8 +9,8 @@ import ./helpers { even_bar, shaved_at }
 import ./notes { Note, Pitch }
 import ./speaker { Speaker }
 import ./visitor {
-  SilentSpeaker, as_saved, chosen_pitch, drawn_profile, open_with, point_under, saved_text,
-  store_pitch, store_text, stored_bar,
+  SilentSpeaker, chosen_pitch, drawn_profile, open_page, point_under, saved_text, store_pitch,
+  store_text, stored_bar,
 }
 import ./wood { Profile, Section }
 
@@ -45,7 +45,7 @@ data ModelBar { wood: Profile, earlier: List<ModelStep> = [], later: List<ModelS
 
 // No visit here is long enough for a save to leave out a step.
 fn ModelBar.saved(self) -> Text {
-  if @earlier.is_empty() and @later.is_empty() { return saved_text(as_saved(@wood)) }
+  if @earlier.is_empty() and @later.is_empty() { return saved_text(@wood) }
   json.fill(
     `{"profile": ?, "history": {"past": ?, "undone": ?, "past_cuts": ?, "undone_cuts": ?}}`,
     @wood,
@@ -236,7 +236,7 @@ test "they agree whatever comes in the middle of a drag" {
 fn compare_visit(steps: [Step]) {
   // The first bar is two shavings from the minimum, so that some cuts are refused.
   var model = Model { bars: [ModelBar { wood: even_bar(32) }, ModelBar { wood: even_bar(70) }] }
-  tab = open_with(model.bars.map(bar => as_saved(bar.wood)))
+  tab = open_page(woods: model.bars.map(bar => bar.wood))
   for step in steps { take_and_compare(edit model, tab, step) }
 
   // Undoing everything shows just where each stroke began.

@@ -1,12 +1,12 @@
 // The figures here were worked out separately, from the exact solution for a stepped beam.
-import test_tabs { css, open_tab, wait }
-import ./visitor { SilentSpeaker, click_under, point_under }
+import test_tabs { css, wait }
 import ./speaker { Speaker }
+import ./visitor { SilentSpeaker, click_under, open_page, point_under }
 
 with test_tabs, Speaker = SilentSpeaker {}
 
 test "the gauges read the rough bar's tones, and follow a shaving" {
-  tab = open_tab("/")
+  tab = open_page()
   expect tab.texts(css(".hertz"))[..2] == ["687 Hz", "1901 Hz"]
   expect tab.texts(css(".goal")) == ["Goal 262 Hz", "×2.77, goal ×4", "×5.44, goal ×10"]
   expect tab.texts(css(".offset")) == ["1,671 cents sharp", "637 cents flat", "1,055 cents flat"]
@@ -21,7 +21,7 @@ test "the gauges read the rough bar's tones, and follow a shaving" {
 }
 
 test "a sharp needle is right of its allowance, and a flat one is left" {
-  tab = open_tab("/")
+  tab = open_page()
   wait(1s)
   needles = tab.bounding_boxes(css(".needle"))
   allowance = tab.bounding_boxes(css(".allowance"))[0]
@@ -30,7 +30,7 @@ test "a sharp needle is right of its allowance, and a flat one is left" {
 }
 
 test "the charts say what a shaving at the scraper would do" {
-  tab = open_tab("/")
+  tab = open_page()
   expect tab.texts(css(".chart text")) == ["−9.0", "+8.0", "+4.7"]
   point_under(tab, 6)
   expect tab.texts(css(".chart text")) == ["−2.5", "−3.6", "−3.6"]

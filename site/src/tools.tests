@@ -1,16 +1,17 @@
-import test_tabs { becomes_true, css, open_tab, wait }
+import test_tabs { becomes_true, css, wait }
 import ./advice
 import ./helpers { dug, shaved_at, tuned_by_advice }
 import ./notes { Note }
 import ./speaker { Speaker }
 import ./visitor {
-  SilentSpeaker, as_saved, click_under, drawn_profile, heard, open_with, outlook, point_under,
+  SilentSpeaker, click_under, drawn_profile, heard, hold_to_minimum, open_page, outlook,
+  point_under,
 }
 
 with test_tabs, Speaker = SilentSpeaker {}
 
 test "the mark is on the suggested cut, and the button takes just that one" {
-  tab = open_tab("/")
+  tab = open_page()
   tab.click("E4")
   point_under(tab, 2)
   cut = advice.suggested_cut(Note.e4.at(:a440), Note.e4.blank()) else panic("no cut was suggested")
@@ -22,8 +23,7 @@ test "the mark is on the suggested cut, and the button takes just that one" {
 
 test "the apprentice tunes a bar, after which no cut is offered" {
   set_time_limit(120s)
-  tab = open_tab("/")
-  tab.set_frame_rate(4)
+  tab = open_page()
   tab.click("Let the apprentice carve")
   expect becomes_true(20s, () => tab.is_visible("This bar is in tune"))
   expect drawn_profile(tab) == tuned_by_advice(:c4) and heard().last() == "C4"
@@ -35,7 +35,7 @@ test "the apprentice tunes a bar, after which no cut is offered" {
 }
 
 test "the apprentice stops when it's interrupted" {
-  tab = open_tab("/")
+  tab = open_page()
   tab.click("Let the apprentice carve")
   wait(300ms)
   tab.click(each("Stop the apprentice", "Undo", "Fresh bar", "D4"))
@@ -46,7 +46,7 @@ test "the apprentice stops when it's interrupted" {
 }
 
 test "the apprentice carries on when the window loses the focus" {
-  tab = open_tab("/")
+  tab = open_page()
   tab.click("Let the apprentice carve")
   tab.hide()
   cuts = Speaker.scrape.calls.size
@@ -55,7 +55,7 @@ test "the apprentice carries on when the window loses the focus" {
 }
 
 test "a cut by hand takes over from the apprentice, as a step of its own" {
-  tab = open_tab("/")
+  tab = open_page()
   tab.click("Let the apprentice carve")
   wait(300ms)
   click_under(tab, 2)
@@ -67,11 +67,8 @@ test "a cut by hand takes over from the apprentice, as a step of its own" {
 
 test "a bar that's past saving says so, and offers no cut" {
   set_time_limit(480s)
-  tab = open_tab("/")
-  tab.set_frame_rate(4)
-  point_under(tab, 14)
-  tab.pointer_down()
-  wait(10s)
+  tab = open_page()
+  hold_to_minimum(tab)
   tab.pointer_up()
   tab.click("Let the apprentice carve")
   expect becomes_true(60s, () => tab.is_visible("No single shaving helps"))
@@ -80,14 +77,14 @@ test "a bar that's past saving says so, and offers no cut" {
 }
 
 test "a tuned bar leads on to one that isn't" {
-  tab = open_with([Note.c4, Note.d4].map(note => as_saved(tuned_by_advice(note))))
+  tab = open_page(woods: [Note.c4, Note.d4].map(note => tuned_by_advice(note)))
   expect tab.texts(css("#progress")) == ["2 of 8 in tune"]
   tab.click("Carve E4 next")
   expect drawn_profile(tab) == Note.e4.blank()
 }
 
 test "a finished set plays a true scale, and is finished only until a bar is spoiled" {
-  tab = open_with(Note.all.map(note => as_saved(tuned_by_advice(note))))
+  tab = open_page(woods: Note.all.map(note => tuned_by_advice(note)))
   expect tab.texts(css("#progress, .advice h3")) == ["8 of 8 in tune", "You've made a marimba!"]
   for key in "asdfghjk".chars { tab.press("{key}") }
   expect heard() == ["C4", "D4", "E4", "F4", "G4", "A4", "B4", "C5"]
@@ -101,7 +98,7 @@ test "a finished set plays a true scale, and is finished only until a bar is spo
 }
 
 test "the advice says that off course needn't mean ruined, and the notes give the new keys" {
-  tab = open_with([as_saved(dug(62))])
+  tab = open_page(woods: [dug(62)])
   expect tab.has_text(css(".advice p"), "The green mark")
   expect outlook(tab).starts_with("Off course")
   for place in [".advice", ".guide"] {

@@ -1,10 +1,37 @@
 // What the page tests share.
 import json
-import test_tabs { BrowserTab, becomes_true, css, open_tab }
+import test_tabs { BrowserTab, becomes_true, css, open_blank_tab }
 import ./notes { Note }
 import ./speaker { Speaker }
 import ./timbre { Partial }
-import ./wood
+import ./wood { Profile }
+
+// The last two are 390 by 720, and a phone's touch screen gets larger buttons.
+pub type Screen = desktop | narrow_window | phone
+
+// `woods` are saved beforehand with no history, from the lowest bar up. Tabs share their saves
+// unless they're in different browsers.
+pub fn open_page(
+  woods: [Profile] = [],
+  browser: Str = "tab",
+  screen: Screen = :desktop,
+) -> BrowserTab {
+  tab = open_blank_tab(browser: browser)
+  if screen == :phone { tab.add_touch_screen() }
+  tab.visit("/")
+  for i, profile in woods { store_bar(tab, Note.all[i], profile) }
+  if not woods.is_empty() { tab.reload() }
+  if screen != :desktop { tab.resize(390, 720) }
+
+  // A bar flexes for two seconds after each stroke, and drawing all those frames would take most of
+  // a test's time. A test that watches the motion raises this again.
+  tab.set_frame_rate(4)
+  tab
+}
+
+pub fn press_keys(tab: BrowserTab, keys: [Str]) {
+  for key in keys { tab.press(key) }
+}
 
 pub data SilentSpeaker {}
 
@@ -29,8 +56,8 @@ fn name_of_pitch(hertz: F64) -> Text {
   "other"
 }
 
-// What the browser holds when an earlier version has saved a bar with these thicknesses.
-pub fn saved_text(profile: List<Int>) -> Text { "\{\"profile\":{json.encode(profile)}}" }
+// The save of wood that has no history.
+pub fn saved_text(profile: Profile) -> Text { json.fill(`{"profile": ?}`, profile) }
 
 pub fn stored_bar(tab: BrowserTab, bar: Note) -> Text? {
   tab.stored(:unsent, "marimba/{bar.label}")
@@ -42,7 +69,7 @@ pub fn store_text(tab: BrowserTab, bar: Note, text: Str?, is_heard: Bool = true)
 }
 
 // The same for wood with no history.
-pub fn store_bar(tab: BrowserTab, bar: Note, profile: List<Int>, is_heard: Bool = true) {
+pub fn store_bar(tab: BrowserTab, bar: Note, profile: Profile, is_heard: Bool = true) {
   store_text(tab, bar, saved_text(profile), is_heard: is_heard)
 }
 
@@ -50,21 +77,6 @@ pub fn stored_pitch(tab: BrowserTab) -> Text? { tab.stored(:unsent, "marimba/pit
 
 pub fn store_pitch(tab: BrowserTab, text: Str?, is_heard: Bool = true) {
   tab.store(:unsent, "marimba/pitch", text, is_heard: is_heard)
-}
-
-// Opens the page with these thicknesses saved, from the lowest bar up.
-pub fn open_with(profiles: [List<Int>]) -> BrowserTab {
-  tab = open_tab("/")
-  for i, profile in profiles { store_bar(tab, Note.all[i], profile) }
-  tab.reload()
-  tab
-}
-
-pub fn open_and_press(keys: [Str]) -> BrowserTab {
-  tab = open_tab("/")
-  tab.set_frame_rate(4)
-  for key in keys { tab.press(key) }
-  tab
 }
 
 // It's measured at the scraper, which starts at the middle. C4 and D4 both begin with 98 there.
@@ -102,8 +114,8 @@ pub fn drag_to_and_fro(tab: BrowserTab) {
   tab.pointer_up()
 }
 
-// What the last version saved after one stroke from the first wood to the second.
-pub fn whole_stroke_text(start: wood.Profile, end: wood.Profile) -> Text {
+// One stroke from the first wood to the second, as it was saved before shavings were kept.
+pub fn whole_stroke_text(start: Profile, end: Profile) -> Text {
   json.fill(`{"profile": ?, "history": {"past": [?], "undone": []}}`, end, start)
 }
 
@@ -120,8 +132,6 @@ pub fn outlook(tab: BrowserTab) -> Text {
 }
 
 pub fn short_by(amount: Str) -> Text { "Off course: the suggested cuts would stop {amount} short" }
-
-pub fn as_saved(profile: wood.Profile) -> List<Int> { profile.map(shavings => Int(shavings)) }
 
 pub fn point_under(tab: BrowserTab, section: Int) {
   tab.point_at(css("#bench"), 44.0 + 24.0 * F64(section), 200.0)
