@@ -105,7 +105,7 @@ test "wood that's in tune counts as on course" {
   expect final_report(tab) == "Put back 1 shaving." and tab.is_visible("1 of 8 in tune")
 }
 
-test "a stroke that the last version saved counts as one shaving" {
+test "a stroke that was saved without its shavings counts as one shaving" {
   tab = open_page()
   go_off_course(tab, whole_stroke_text(Note.c4.blank(), dug(68)))
   tab.click(back)

@@ -31,7 +31,7 @@ test "the bar, its needles, Undo and the suggested cut are in sight, rough or tu
   expect_bench_in_sight(tab)
 }
 
-test "so are the outlook and Back on course, and nothing moves as the outlook changes" {
+test "the outlook and Back on course are in sight, and nothing moves as the outlook changes" {
   set_time_limit(180s)
   tab = open_page(screen: each(Screen.narrow_window, Screen.phone))
   fixed = css("#bench, .track, .tools button")
@@ -79,7 +79,7 @@ const shapes: List<Profile> = [
   List.filled_by(29, i => if i == 14 { 31 } else { 100 }),
 ]
 
-test "they keep their places, whatever the wood and the advice" {
+test "the bar, its gauges and the buttons keep their places, whatever the wood and the advice" {
   set_time_limit(120s)
   tab = open_page(screen: :phone)
   places = tab.bounding_boxes(css("#bench, .track, .tools button"))
@@ -96,7 +96,7 @@ test "they keep their places, whatever the wood and the advice" {
   }
 }
 
-test "the notice of a failed save covers none of them" {
+test "the notice of a failed save covers no part of the bench" {
   tab = open_page(screen: :phone)
   tab.set_storage_full(true)
   tab.press("x")

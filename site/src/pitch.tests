@@ -70,7 +70,7 @@ test "the apprentice tunes to the chosen pitch, in as many cuts as the outlook s
   expect tab.is_visible("0 of 8 in tune")
 }
 
-test "it stops the apprentice, and a tune goes on" {
+test "a new pitch stops the apprentice, and a tune goes on" {
   tab = open_page()
   for button in ["Ode to Joy", "Let the apprentice carve"] { tab.click(button) }
   wait(300ms)
@@ -132,6 +132,6 @@ test "a bar that's off the bench is marked just while the pitch puts it off cour
   }
 }
 
-test "the workshop notes explain it" {
+test "the workshop notes explain concert pitch" {
   expect open_page().has_text(css(".guide"), "Concert pitch is the A that")
 }

@@ -227,7 +227,7 @@ test "the page's wood, history and saves agree with a plain model" {
   compare_visit(deck)
 }
 
-test "they agree whatever comes in the middle of a drag" {
+test "the page and the model agree whatever comes in the middle of a drag" {
   set_time_limit(120s)
   interruption = each(interruptions)
   compare_visit([:other_bar, :drag_to(:left), interruption, :drag_to(:right), :click(:center)])

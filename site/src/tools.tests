@@ -65,7 +65,7 @@ test "a cut by hand takes over from the apprentice, as a step of its own" {
   expect shaved_at(drawn_profile(tab), [2]) == with_my_cut and tab.is_enabled("Undo")
 }
 
-test "a bar that's past saving says so, and offers no cut" {
+test "a bar that no shaving helps says so, and offers no cut" {
   set_time_limit(480s)
   tab = open_page()
   hold_to_minimum(tab)
@@ -97,7 +97,7 @@ test "a finished set plays a true scale, and is finished only until a bar is spo
   expect not tab.is_visible("You've made a marimba!")
 }
 
-test "the advice says that off course needn't mean ruined, and the notes give the new keys" {
+test "the advice says that off course needn't mean ruined, and the notes give Z and M" {
   tab = open_page(woods: [dug(62)])
   expect tab.has_text(css(".advice p"), "The green mark")
   expect outlook(tab).starts_with("Off course")
