@@ -45,3 +45,14 @@ test "the bench flexes only for its own bar" {
   expect heights(tab, "#bench .wood") != at_rest
   expect heard() == ["rough D4", "C4", "rough C4"]
 }
+
+test "with reduced motion, a bar that's struck sounds and keeps still" {
+  is_reduced = each(true, false)
+  tab = open_page()
+  tab.set_frame_rate(60)
+  tab.set_reduced_motion(is_reduced)
+  at_rest = heights(tab, "#bench .wood")
+  tab.click("Strike")
+  wait(200ms)
+  expect heard() == ["rough C4"] and (heights(tab, "#bench .wood") == at_rest) == is_reduced
+}

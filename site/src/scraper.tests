@@ -4,7 +4,7 @@ import ./helpers { shaved_at }
 import ./notes { Note }
 import ./visitor {
   SilentSpeaker, click_under, drawn_profile, heard, heights, hold_to_minimum, open_page,
-  point_under,
+  point_under, press_keys, steps,
 }
 
 with test_tabs, Speaker = SilentSpeaker {}
@@ -59,6 +59,18 @@ test "holding still digs to the safe minimum and no further" {
   // Once the bar is still, the hollow just touches the dashed line.
   wait(3s)
   expect heights(tab, "#bench .wood")[59..].min() == heights(tab, "#bench .limit").max()
+}
+
+test "at the minimum the charts show no shift, and a cut only taps the bar" {
+  set_time_limit(120s)
+  tab = open_page()
+  press_keys(tab, List.filled(68, "x"))
+  expect tab.texts(css("#thickness")) == ["30 shavings, the minimum"]
+  expect tab.texts(css(".chart text")) == ["+0.0", "+0.0", "+0.0"]
+  expect Speaker.scrape.calls.size == 68 and heard().size == 68
+  tab.press("x")
+  expect Speaker.scrape.calls.size == 68 and heard().size == 69
+  expect steps(tab, "Undo").size == 68
 }
 
 test "each bar has its own history, and a fresh bar can be undone" {

@@ -5,7 +5,7 @@ import ./notes { Note }
 import ./speaker { Speaker }
 import ./visitor {
   SilentSpeaker, click_under, drawn_profile, heard, hold_to_minimum, open_page, outlook,
-  point_under,
+  point_under, press_keys,
 }
 
 with test_tabs, Speaker = SilentSpeaker {}
@@ -32,6 +32,21 @@ test "the apprentice tunes a bar, after which no cut is offered" {
   expect tab.count(css("#suggestion")) == 0 and tab.is_disabled("Take the suggested cut")
   tab.click("Undo")
   expect drawn_profile(tab) == Note.c4.blank()
+}
+
+test "the apprentice strikes the bar before its first cut, after every eight, and at the end" {
+  set_time_limit(120s)
+  tab = open_page()
+  tab.click("Let the apprentice carve")
+  always(
+    () => Speaker.scrape.calls.size == 77 or heard().size == Speaker.scrape.calls.size.ceil_div(8),
+    () => {
+      expect becomes_true(20s, () => tab.is_visible("1 of 8 in tune"))
+    },
+  )
+  wait(1s)
+  expect Speaker.scrape.calls.size == 77 and heard().size == 11
+  expect heard().first() == "rough C4" and heard().last() == "C4"
 }
 
 test "the apprentice stops when it's interrupted" {
@@ -81,6 +96,15 @@ test "a tuned bar leads on to one that isn't" {
   expect tab.texts(css("#progress")) == ["2 of 8 in tune"]
   tab.click("Carve E4 next")
   expect drawn_profile(tab) == Note.e4.blank()
+}
+
+test "a bar that's tuned out of turn leads back to the lowest one that isn't" {
+  set_time_limit(120s)
+  tab = open_page()
+  tab.click("E4")
+  press_keys(tab, List.filled(74, "c"))
+  expect tab.texts(css(".offset")) == ["9 cents sharp", "exact", "40 cents sharp"]
+  expect tab.texts(css(".advice h3, .advice .next")) == ["This bar is in tune", "Carve C4 next"]
 }
 
 test "a finished set plays a true scale, and is finished only until a bar is spoiled" {
