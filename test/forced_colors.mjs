@@ -1,9 +1,8 @@
 #!/usr/bin/env node
 // Measures the page with forced colors on, as a high-contrast theme has them.
 import assert from "node:assert/strict"
-import { becomesTrue, withTab } from "./support/chromium.mjs"
+import { testInChromium } from "./support/chromium.mjs"
 import { boxesOf, colorsIn, contrast } from "./support/pictures.mjs"
-import { says } from "./support/workshop.mjs"
 
 function setStyle(text) {
   window.sheet ??= document.head.appendChild(document.createElement("style"))
@@ -68,13 +67,13 @@ function pressEveryToggle() {
   }
 }
 
-await withTab(process.env.SITE, async tab => {
+testInChromium("every word and every telling shape shows in both themes", async tab => {
   const screen = { width: 1280, height: 1400, deviceScaleFactor: 1.5, mobile: false }
   await tab.send("Emulation.setDeviceMetricsOverride", screen)
   await useTheme(tab, "light")
   await tab.load()
   await tab.press("c".repeat(40))
-  assert(await becomesTrue(tab, says, "#outlook", "On course: 37 cuts to go"))
+  await tab.expectWords("#outlook", "On course: 37 cuts to go", { within: 10_000 })
   const figures = await tab.run(wordsIn, ".chart text")
   assert.deepEqual(figures.map(it => it.text), ["−33.1", "+14.6", "+25.9"])
   await expectAllToShow(tab, "After 40 cuts")

@@ -1,7 +1,7 @@
 #!/usr/bin/env node
 // Takes pictures just after taps on a phone, whose browser may lay a blue patch over what's tapped.
 import assert from "node:assert/strict"
-import { withTab } from "./support/chromium.mjs"
+import { testInChromium } from "./support/chromium.mjs"
 import { boxesOf, colorsIn } from "./support/pictures.mjs"
 
 const isBlue = ([red, , blue]) => blue > red + 15
@@ -14,13 +14,13 @@ const highlighted = () => [...document.querySelectorAll("body *")]
   })
   .map(it => it.id || it.localName)
 
-await withTab(process.env.SITE, async tab => {
+testInChromium("a tap highlights nothing, and the keyboard's focus still shows", async tab => {
   await tab.bePhone()
   await tab.load()
   assert.deepEqual(await tab.run(highlighted), [], "a tap would highlight these")
 
   for (const [selector, down] of [["#bench", 0.3], ["#bench", 0.8], ["[aria-label=D4]", 0.5]]) {
-    await tab.run(it => document.querySelector(it).scrollIntoView({ block: "center" }), selector)
+    await tab.scrollTo(selector)
 
     // The mallet and the scraper are blue, but they aren't at the left.
     const [box] = await tab.run(boxesOf, selector)

@@ -5,7 +5,9 @@ import { cp, mkdtemp, readFile, rm } from "node:fs/promises"
 import { createServer } from "node:http"
 import { tmpdir } from "node:os"
 import { extname, join } from "node:path"
+import { test } from "node:test"
 import { setTimeout as sleep } from "node:timers/promises"
+import { helpers } from "./page.mjs"
 
 const contentTypes = { ".html": "text/html", ".js": "text/javascript", ".css": "text/css" }
 const buttonBits = { left: 1, right: 2, middle: 4 }
@@ -62,7 +64,12 @@ async function openTab(browser, url) {
   const { targetId } = await sendToBrowser("Target.createTarget", { url: "about:blank" })
   const { sessionId } = await sendToBrowser("Target.attachToTarget", { targetId, flatten: true })
   const send = (method, params) => sendToBrowser(method, params, sessionId)
+  const runBeforeEachLoad = (code, ...args) => send("Page.addScriptToEvaluateOnNewDocument", {
+    source: `(${code})(...${JSON.stringify(args)})`,
+  })
+  const helperSources = Object.entries(helpers).map(([name, code]) => `${name}: ${code}`)
   await send("Page.enable")
+  await runBeforeEachLoad(`() => window.page = { ${helperSources} }`)
 
   const touch = (type, ...touchPoints) => send("Input.dispatchTouchEvent", { type, touchPoints })
 
@@ -75,32 +82,22 @@ async function openTab(browser, url) {
     return result.value
   }
 
+  const callHelper = name => (...args) => run(`page.${name}`, ...args)
+
   return {
+    ...Object.fromEntries(Object.keys(helpers).map(name => [name, callHelper(name)])),
     send,
     run,
-    runBeforeEachLoad: (code, ...args) => send("Page.addScriptToEvaluateOnNewDocument", {
-      source: `(${code})(...${JSON.stringify(args)})`,
-    }),
+    runBeforeEachLoad,
     // Runs a function in the first moment that the page shows, the next time that it loads.
-    runAtFirstSight: (code, ...args) => send("Page.addScriptToEvaluateOnNewDocument", {
-      source: `(${onceAtFirstSight})(${code}, ${JSON.stringify(args)})`,
-    }),
+    runAtFirstSight: (code, ...args) =>
+      runBeforeEachLoad(`args => (${onceAtFirstSight})(${code}, args)`, args),
     // Waits until the page shows, and has begun to save.
     async load() {
       await send("Page.navigate", { url })
-      await run(async () => {
-        while (!document.querySelector("#progress:not([aria-busy=true])")) {
-          await new Promise(wake => setTimeout(wake, 20))
-        }
-      })
+      const isReady = () => page.becomesTrue(() => page.has("#progress:not([aria-busy=true])"))
+      if (!await run(isReady)) throw new Error("the page didn't open")
     },
-    // The keys come with no frame between them, so that hundreds take only seconds.
-    press: keys => run(keys => {
-      for (const key of keys) {
-        const event = new KeyboardEvent("keydown", { key, bubbles: true })
-        document.querySelector("main").dispatchEvent(event)
-      }
-    }, keys),
     // Presses the key in the place `code`, on a layout where it types `key`.
     async pressInPlace(key, code, { ctrl = false } = {}) {
       for (const type of ["keyDown", "keyUp"]) {
@@ -193,6 +190,9 @@ export async function withTab(site, use) {
     await remove(folder)
   }
 }
+
+// Each test gets a browser of its own, with nothing saved and no sound allowed yet.
+export const testInChromium = (title, use) => test(title, () => withTab(process.env.SITE, use))
 
 // Whether a function that's run in the page gives true within about ten seconds.
 export async function becomesTrue(tab, condition, ...args) {

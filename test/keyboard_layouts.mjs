@@ -1,8 +1,31 @@
 #!/usr/bin/env node
-// Compares what the page does for every key of a US keyboard with what it does for other layouts.
-// It names none of the page's own keys, so it covers those that are added later.
+// Presses keys as other layouts send them. A page test can't choose a key's place.
 import assert from "node:assert/strict"
-import { withTab } from "./support/chromium.mjs"
+import { testInChromium } from "./support/chromium.mjs"
+
+const onBench = () => document.querySelector(".bar[aria-pressed=true]").ariaLabel
+const struck = () => [...document.querySelectorAll(".bar:has(.flash)")].map(it => it.ariaLabel)
+
+testInChromium("Russian, Greek, French and Dvorak keys do what they should", async tab => {
+  // A shaving ends with a tap on its bar.
+  for (const [press, ...expected] of [
+    [["ф", "KeyA"], ["C4"], 98, "C4"],
+    [["ч", "KeyX"], ["C4"], 97, "C4"],
+    [["ч", "KeyX", { ctrl: true }], [], 98, "C4"],
+    [["т", "KeyN"], [], 98, "D4"],
+    [["α", "KeyA"], ["C4"], 98, "C4"],
+    [["q", "KeyA"], [], 98, "C4"],
+    [["a", "KeyQ"], ["C4"], 98, "C4"],
+    [["x", "KeyB"], ["C4"], 97, "C4"],
+    [["Dead", "KeyX"], [], 98, "C4"],
+  ]) {
+    await tab.load()
+    await tab.pressInPlace(...press)
+    const found = [await tab.run(struck), await tab.thickness(), await tab.run(onBench)]
+    assert.deepEqual(found, expected, `${JSON.stringify(press)} gave ${JSON.stringify(found)}`)
+    await tab.clickUntilDisabled("Undo")
+  }
+})
 
 const usKeys = [
   ...[..."abcdefghijklmnopqrstuvwxyz"].map(key => [key, `Key${key.toUpperCase()}`]),
@@ -23,11 +46,7 @@ const foreign = ["ж", "Ж", "λ", "ç", "№", "ש", "\u0e34", "لا", "\u{1e92
 async function effectsOf(presses) {
   const all = selector => [...document.querySelectorAll(selector)]
   const state = () => all(".slot polygon").map(it => it.getAttribute("points")) +
-    all(".summary")[0].textContent + all(".history button").map(it => it.disabled)
-  async function send(init) {
-    all("main")[0].dispatchEvent(new KeyboardEvent("keydown", { ...init, bubbles: true }))
-    await null
-  }
+    page.words(".summary") + all(".history button").map(it => it.disabled)
 
   async function reset() {
     all(".bar")[0].click()
@@ -36,7 +55,8 @@ async function effectsOf(presses) {
     all("#bench")[0].dispatchEvent(new PointerEvent("pointermove", underMiddle))
     await null
     all(".history button").at(-1).click()
-    for (const init of [{ key: "x" }, { key: "x" }, { key: "z", ctrlKey: true }]) await send(init)
+    await page.press("xx")
+    await page.pressKey({ key: "z", ctrlKey: true })
     window.start = state()
   }
 
@@ -44,14 +64,15 @@ async function effectsOf(presses) {
   for (const press of presses) {
     if (state() !== window.start) await reset()
     const flashes = all(".flash")
-    await send(press)
+    await page.pressKey(press)
     const struck = all(".flash").filter(it => !flashes.includes(it))
     effects.push(`${struck.map(it => it.parentElement.ariaLabel)} ${state()}`)
   }
   return effects
 }
 
-await withTab(process.env.SITE, async tab => {
+// This names none of the page's own keys, so it covers those that are added later.
+testInChromium("every key of another layout acts as a US key does", async tab => {
   await tab.load()
   const effects = new Set()
   for (const [key, code] of usKeys) {

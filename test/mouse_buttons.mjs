@@ -2,7 +2,7 @@
 // Lets go of the scraper in ways that a page test can't, since it holds one button at a time.
 import assert from "node:assert/strict"
 import { setTimeout as sleep } from "node:timers/promises"
-import { withTab } from "./support/chromium.mjs"
+import { testInChromium } from "./support/chromium.mjs"
 
 // This runs in the page. The small picture of the bar doesn't flex, so only a cut changes it.
 async function outline() {
@@ -22,7 +22,7 @@ const endings = [
   ]),
 ]
 
-await withTab(process.env.SITE, async tab => {
+testInChromium("a stroke ends however the left button is let go", async tab => {
   await tab.load()
   const under = along => tab.pointIn("#bench", along, 0.8)
   for (const ending of endings) {
