@@ -1,5 +1,5 @@
 // Wood and pitches that the browser refuses to save. A storage that has room for the wood alone is
-// tried on the built page, by the scripts in test/.
+// tried on the built page, in test/storage_faults.mjs.
 import test_tabs { role }
 import ./helpers { shaved_at }
 import ./notes { Note }

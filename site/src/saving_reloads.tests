@@ -1,5 +1,5 @@
 // What a reload keeps of the wood, its history and the pitch. Full histories are tried on the built
-// page, by the scripts in test/.
+// page, in test/long_history.mjs.
 import test_tabs { becomes_true, wait }
 import ./helpers { shaved_at, tuned_by_advice }
 import ./notes { Note }

@@ -33,7 +33,7 @@ pub var is_recovering = true
 const longest_recovery = 10s
 
 // Stet doesn't say when there's nothing to put back, but it answers for a file only once it has
-// looked. test/early_changes.mjs fails if that changes.
+// looked. test/crash_early_changes.mjs fails if that changes.
 pub fn wait_for_recovery() {
   await race(() => { _ = await Storage.get_file(key_prefix) }, () => await sleep(longest_recovery))
 }

@@ -159,8 +159,8 @@ function startBrowser(profile) {
 const copy = (from, to) => cp(from, to, { recursive: true, verbatimSymlinks: true })
 const remove = folder => rm(folder, { recursive: true, force: true, maxRetries: 10 })
 
-// `use` is given a tab, the network, and `crash`, which kills the browser. That gives a function
-// that opens a tab in the browser as the crash left it, each time that it's called.
+// `use` is given a tab, the network and two functions. `crash` kills the browser. `reopen` gives a
+// tab in the browser as that crash left it, however many times it's called.
 export async function withTab(site, use) {
   const network = { fault: null }
   const server = await serve(site, network)
@@ -172,17 +172,18 @@ export async function withTab(site, use) {
   async function crash() {
     await browser.kill()
     await copy(profile, wreck)
-    return async () => {
-      await browser.kill()
-      await remove(profile)
-      await copy(wreck, profile)
-      browser = startBrowser(profile)
-      return openTab(browser.child, url)
-    }
+  }
+
+  async function reopen() {
+    await browser.kill()
+    await remove(profile)
+    await copy(wreck, profile)
+    browser = startBrowser(profile)
+    return openTab(browser.child, url)
   }
 
   try {
-    await use(await openTab(browser.child, url), { network, crash })
+    await use(await openTab(browser.child, url), { network, crash, reopen })
   } finally {
     network.fault = null
     await browser.kill()
