@@ -4,7 +4,8 @@ import assert from "node:assert/strict"
 import { testInChromium } from "./support/chromium.mjs"
 
 for (const [isReloaded, undos, last] of [[true, 300, 93], [false, 305, 98]]) {
-  testInChromium(`${isReloaded ? "a reload" : "an open tab"} keeps ${undos} of 305 steps`, async tab => {
+  const keeper = isReloaded ? "a reload" : "an open tab"
+  testInChromium(`${keeper} keeps ${undos} of 305 steps`, async tab => {
     await tab.load()
     await tab.press("xxxxx")
     for (let i = 0; i < 150; i++) {

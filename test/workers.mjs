@@ -1,5 +1,5 @@
 #!/usr/bin/env node
-// Works out the outlook in real workers, where a page test runs their jobs on the page's own thread.
+// Works out the outlook in real workers. A page test runs their jobs on the page's own thread.
 import assert from "node:assert/strict"
 import { testInChromium } from "./support/chromium.mjs"
 import { shortBy } from "./support/page.mjs"

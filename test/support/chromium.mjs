@@ -161,9 +161,9 @@ const remove = folder => rm(folder, { recursive: true, force: true, maxRetries: 
 
 // `use` is given a tab, the network and two functions. `crash` kills the browser. `reopen` gives a
 // tab in the browser as that crash left it, however many times it's called.
-export async function withTab(site, use) {
+async function withBrowser(use) {
   const network = { fault: null }
-  const server = await serve(site, network)
+  const server = await serve(process.env.SITE, network)
   const url = `http://127.0.0.1:${server.address().port}/`
   const folder = await mkdtemp(join(tmpdir(), "marimba-"))
   const [profile, wreck] = [join(folder, "profile"), join(folder, "wreck")]
@@ -193,13 +193,4 @@ export async function withTab(site, use) {
 }
 
 // Each test gets a browser of its own, with nothing saved and no sound allowed yet.
-export const testInChromium = (title, use) => test(title, () => withTab(process.env.SITE, use))
-
-// Whether a function that's run in the page gives true within about ten seconds.
-export async function becomesTrue(tab, condition, ...args) {
-  for (let tries = 0; tries < 100; tries++) {
-    if (await tab.run(condition, ...args)) return true
-    await sleep(100)
-  }
-  return false
-}
+export const testInChromium = (title, use) => test(title, () => withBrowser(use))

@@ -1,7 +1,5 @@
 // Listens to a real AudioContext, whose clock stands still until the browser lets it run.
 import assert from "node:assert/strict"
-import { becomesTrue } from "./chromium.mjs"
-import { click } from "./workshop.mjs"
 
 // This runs in the page, and keeps the output's highest peak in `window.peak`.
 function installMeter() {
@@ -39,12 +37,17 @@ function installMeter() {
   }
 }
 
+export async function expectSoundToStart(tab) {
+  const isRunning = () => page.becomesTrue(() => window.context?.state === "running", 10_000)
+  assert(await tab.run(isRunning), "it's silent")
+}
+
 async function peakOf(tab, gesture) {
   await gesture(tab)
-  assert(await becomesTrue(tab, () => window.context?.state === "running"), "it's silent")
+  await expectSoundToStart(tab)
   return tab.run(async () => {
     const end = context.currentTime + 1.5
-    while (context.currentTime < end) await new Promise(wake => setTimeout(wake, 50))
+    while (context.currentTime < end) await page.sleep(50)
     const highest = peak
     peak = 0
     return highest
@@ -58,13 +61,13 @@ export async function addMeter(tab) {
 
 // Begins a visit with the gesture, undoes it, and makes it again. A gesture with several sounds may
 // be quieter the first time, when the earlier ones are missed.
-export async function compareWithLater(tab, name, gesture, { isOneSound }) {
+export async function compareWithLater(tab, gesture, { isOneSound }) {
   await tab.load()
   const first = await peakOf(tab, gesture)
-  await tab.run(click, "Undo")
+  await tab.clickUntilDisabled("Undo")
   const later = await peakOf(tab, gesture)
-  await tab.run(click, "Undo")
-  const peaks = `${name} peaks at ${first}, and later at ${later}`
+  await tab.clickUntilDisabled("Undo")
+  const peaks = `it peaks at ${first}, and later at ${later}`
   assert(first > 0.25 && first <= 1.2 * later, peaks)
   if (isOneSound) assert(first >= 0.8 * later, peaks)
 }

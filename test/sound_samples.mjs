@@ -2,7 +2,8 @@
 // Listens to the built page. A page test only sees what's sent to the Speaker port, so this checks
 // the samples that Web Audio makes of it. They're rendered offline, so no timing can change them.
 import assert from "node:assert/strict"
-import { withTab } from "./support/chromium.mjs"
+import { testInChromium } from "./support/chromium.mjs"
+import { tuningKeys } from "./support/page.mjs"
 
 const rate = 44100
 const silence = 0.001
@@ -88,39 +89,25 @@ async function expectShownTones(tab, samples) {
   for (const pitch of shown) expectTone(samples, parseFloat(pitch))
 }
 
-await withTab(process.env.SITE, async tab => {
-  await tab.runBeforeEachLoad(installRecorder)
+// Anything past 1 is clipped.
+const expectCleanChord = async tab =>
+  expectPeak("a chord of all eight", await listen(tab, () => tab.press("asdfghjk")), 0.5, 1)
 
+testInChromium("rough bars clunk at the pitches that are shown", async tab => {
+  await tab.runBeforeEachLoad(installRecorder)
   const rough = await listen(tab, () => tab.press("a"))
   expectPeak("a rough bar", during(rough, 0, 0.05), 0.2, 1)
   expectPeak("a rough bar after half a second", during(rough, 0.5, 1), 0, silence)
   await expectShownTones(tab, rough)
+  await expectCleanChord(tab)
+})
 
-  // Each sound is as loud at the start of a visit as it is later.
-  for (const button of [".bar", ".listen :last-child", ".tone-main .name", ".tone-second .name"]) {
-    const click = () => tab.run(it => document.querySelector(it).click(), button)
-    const twice = await record(tab, click, click)
-    const usual = peakOf(during(twice, 2, 5))
-    expectPeak(`a first click on ${button}`, during(twice, 0, 2), 0.9 * usual, 1.1 * usual)
-  }
-
-  // On a slow machine, the clock has started by the time that the first sound is ready.
+testInChromium("tuned bars ring, and a shaving can be heard", async tab => {
+  await tab.runBeforeEachLoad(installRecorder)
   await tab.load()
-  await tab.run(async () => {
-    await new AudioContext().playUntil(0.5)
-    window.AudioContext = function () { return recorder }
-  })
-  await tab.press("a")
-  const late = await tab.run(() => recorder.playToEnd())
-  expectPeak("a first strike that's late", late, 0.9 * peakOf(rough), 1.1 * peakOf(rough))
-
-  // Anything past 1 is clipped.
-  const chord = () => tab.press("asdfghjk")
-  expectPeak("a chord of eight rough bars", await listen(tab, chord), 0.5, 1)
-
-  await tab.press(("c".repeat(90) + "n").repeat(8))
-  assert.equal(await tab.run(() => document.querySelector("#progress").innerText), "8 of 8 in tune")
-  expectPeak("a chord of eight tuned bars", await listen(tab, chord), 0.5, 1)
+  await tab.press(tuningKeys)
+  assert.equal(await tab.words("#progress"), "8 of 8 in tune")
+  await expectCleanChord(tab)
 
   const tuned = await listen(tab, () => tab.press("a"))
   expectPeak("a tuned bar after half a second", during(tuned, 0.5, 1), 0.04, 1)
@@ -131,4 +118,25 @@ await withTab(process.env.SITE, async tab => {
     await tab.mouse("mousePressed", "left", ["left"], await tab.pointIn("#bench", 0.5, 0.8))
   })
   expectPeak("a shaving", scrape, 0.02, Infinity)
+})
+
+testInChromium("each sound is as loud at the start of a visit as it is later", async tab => {
+  await tab.runBeforeEachLoad(installRecorder)
+  for (const button of [".bar", ".listen :last-child", ".tone-main .name", ".tone-second .name"]) {
+    const click = () => tab.run(it => document.querySelector(it).click(), button)
+    const twice = await record(tab, click, click)
+    const usual = peakOf(during(twice, 2, 5))
+    expectPeak(`a first click on ${button}`, during(twice, 0, 2), 0.9 * usual, 1.1 * usual)
+  }
+
+  // On a slow machine, the clock has started by the time that the first sound is ready.
+  const usual = peakOf(await listen(tab, () => tab.press("a")))
+  await tab.load()
+  await tab.run(async () => {
+    await new AudioContext().playUntil(0.5)
+    window.AudioContext = function () { return recorder }
+  })
+  await tab.press("a")
+  const late = await tab.run(() => recorder.playToEnd())
+  expectPeak("a first strike that's late", late, 0.9 * usual, 1.1 * usual)
 })

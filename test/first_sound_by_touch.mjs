@@ -1,8 +1,8 @@
 #!/usr/bin/env node
 // A browser allows no sound until a finger has lifted. Its first gesture has to be heard, and no
 // louder than the same one is later.
-import { withTab } from "./support/chromium.mjs"
-import { addMeter, compareWithLater } from "./support/meter.mjs"
+import { testInChromium } from "./support/chromium.mjs"
+import { addMeter, compareWithLater, expectSoundToStart } from "./support/meter.mjs"
 
 async function dragToAndFro(tab) {
   const left = await tab.pointIn("#bench", 0.06, 0.8)
@@ -17,11 +17,10 @@ async function dragToAndFro(tab) {
 }
 
 const press = (selector, down, milliseconds) => async tab => {
-  await tab.run(it => document.querySelector(it).scrollIntoView({ block: "center" }), selector)
+  await tab.scrollTo(selector)
   await tab.tap(await tab.pointIn(selector, 0.5, down), milliseconds)
 }
 
-// Each gesture gets a new browser, since one that has allowed sound may remember that.
 for (const [name, gesture] of [
   ["a drag", dragToAndFro],
   ["a hold", press("#bench", 0.8, 2000)],
@@ -29,9 +28,18 @@ for (const [name, gesture] of [
   ["a tap on the underside", press("#bench", 0.8)],
   ["a tap on the set", press(".bar", 0.5)],
 ]) {
-  await withTab(process.env.SITE, async tab => {
+  testInChromium(`${name} is heard, and is no louder the first time`, async tab => {
     await tab.bePhone()
     await addMeter(tab)
-    await compareWithLater(tab, name, gesture, { isOneSound: name.startsWith("a tap") })
+    await compareWithLater(tab, gesture, { isOneSound: name.startsWith("a tap") })
+  })
+}
+
+for (const button of [".listen button", ".name", ".advice button", ".tunes button"]) {
+  testInChromium(`a first tap on ${button} starts the sound`, async tab => {
+    await addMeter(tab)
+    await tab.load()
+    await press(button, 0.5)(tab)
+    await expectSoundToStart(tab)
   })
 }

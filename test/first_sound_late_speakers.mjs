@@ -2,9 +2,8 @@
 // Whatever keeps the sound from starting, the sounds that were asked for meanwhile don't pile up.
 // Here each way of making several is tried on speakers that stay off until it's over.
 import { setTimeout as sleep } from "node:timers/promises"
-import { withTab } from "./support/chromium.mjs"
+import { testInChromium } from "./support/chromium.mjs"
 import { addMeter, compareWithLater } from "./support/meter.mjs"
-import { click } from "./support/workshop.mjs"
 
 function keepSpeakersOff() {
   const switchedOn = new Promise(resolve => window.switchOn = resolve)
@@ -36,9 +35,9 @@ async function dragTheMouse(tab) {
 }
 
 async function runTheApprentice(tab) {
-  await tab.run(click, "Let the apprentice carve", 1)
+  await tab.click("Let the apprentice carve")
   await sleep(1200)
-  await tab.run(click, "Stop the apprentice", 1)
+  await tab.click("Stop the apprentice")
 }
 
 // The page's clock stands still, so that the keys come together however busy the machine is.
@@ -51,21 +50,21 @@ async function playAChord(tab) {
   await tab.run(() => delete performance.now)
 }
 
-await withTab(process.env.SITE, async tab => {
-  await addMeter(tab)
-  await tab.runBeforeEachLoad(keepSpeakersOff)
-  for (const [name, gesture] of [
-    ["a mouse's drag", dragTheMouse],
-    ["the apprentice's turn", runTheApprentice],
-    ["a row of cuts", pressSlowly("xxxx")],
-    ["a scale", pressSlowly("asdfg")],
-    ["a chord", playAChord],
-  ]) {
-    await compareWithLater(tab, name, async () => {
+for (const [name, gesture] of [
+  ["a mouse's drag", dragTheMouse],
+  ["the apprentice's turn", runTheApprentice],
+  ["a row of cuts", pressSlowly("xxxx")],
+  ["a scale", pressSlowly("asdfg")],
+  ["a chord", playAChord],
+]) {
+  testInChromium(`${name} is no louder for having waited`, async tab => {
+    await addMeter(tab)
+    await tab.runBeforeEachLoad(keepSpeakersOff)
+    await compareWithLater(tab, async () => {
       // This key does nothing, but the browser then allows sound.
       await tab.pressInPlace("q", "KeyQ")
       await gesture(tab)
       await tab.run(() => switchOn())
     }, { isOneSound: name === "a chord" })
-  }
-})
+  })
+}
