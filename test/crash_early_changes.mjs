@@ -68,3 +68,31 @@ testInChromium("no early change to any bar costs saved work", async (first, { cr
     assert(pitches.includes(await tab.pitch()), "the pitch was lost")
   }
 })
+
+async function choosePitchAndCutD4() {
+  await page.click("442 Hz")
+  await page.press("nx")
+  window.wasEarly = page.has("#progress[aria-busy=true]")
+}
+
+testInChromium("early changes that meet no newer save stay", async (first, { crash, reopen }) => {
+  await first.load()
+  await first.press("x")
+  await sleep(6000)
+  await first.press("c".repeat(76))
+  assert.equal(await first.words("#progress"), "1 of 8 in tune")
+  await sleep(10_000)
+  await crash()
+
+  const tab = await reopen()
+  await tab.runBeforeEachLoad(slowDisk, 1000)
+  await tab.runAtFirstSight(choosePitchAndCutD4)
+  await tab.load()
+  assert(await tab.run(() => wasEarly), "the wait was over before the changes")
+  await tab.load()
+  assert.deepEqual([await tab.pitch(), await tab.thickness()], ["442 Hz", 40])
+  assert(await tab.has(".tuned [aria-label=C4]"), "C4 isn't in tune")
+  await tab.press("n")
+  const found = [await tab.thickness(), await tab.clickUntilDisabled("Undo"), await tab.thickness()]
+  assert.deepEqual(found, [97, 1, 98])
+})

@@ -2,6 +2,7 @@
 // However the network fails, the outlook and Back on course say so within three seconds, and carry
 // on by themselves once it's back. slow/lost_request.mjs has a request that's never answered.
 import assert from "node:assert/strict"
+import { setTimeout as sleep } from "node:timers/promises"
 import { testInChromium } from "./support/chromium.mjs"
 import { expectToAskForNetwork, expectToFinish, faults } from "./support/network.mjs"
 import { shortBy } from "./support/page.mjs"
@@ -72,6 +73,23 @@ testInChromium("Back on course waits for the network", async (tab, { network }) 
   await expectToFinish(tab, "#outlook", "On course: 49 cuts to go")
 })
 
+testInChromium("a search that's stopped as it waits stays stopped", async (tab, { network }) => {
+  await digOnPhone(tab)
+  network.fault = faults.hangUp
+  await tab.run(endWorkers)
+  await tab.press("m")
+  await expectToAskForNetwork(tab, "#search")
+  await tab.press("m")
+  assert.equal(await tab.words("#search"), "")
+
+  network.fault = null
+  await sleep(6000)
+  assert.deepEqual([await tab.thickness(), await tab.words("#search")], [30, ""])
+  await tab.press("m")
+  await tab.expectWords("#search", "Put back 7 shavings.", { meanwhile: ["Looking back"] })
+  assert.equal(await tab.thickness(), 37)
+})
+
 testInChromium("the outlook waits for the network", async (tab, { network }) => {
   const places = await digOnPhone(tab)
   network.fault = faults.hangUp
@@ -85,6 +103,15 @@ testInChromium("the outlook waits for the network", async (tab, { network }) => 
   network.fault = null
   await expectToFinish(tab, "#outlook", shortBy(122))
   await expectSamePlaces(tab, places)
+})
+
+testInChromium("the apprentice tunes a bar without the network", async (tab, { network }) => {
+  network.fault = faults.hangUp
+  await tab.load()
+  await expectToAskForNetwork(tab, "#outlook")
+  await tab.click("Let the apprentice carve")
+  await tab.expectWords("#progress", "1 of 8 in tune")
+  assert.equal(await tab.words("#outlook"), "")
 })
 
 for (const name of ["hangUntilRestored", "signInPage"]) {

@@ -140,3 +140,26 @@ testInChromium("each sound is as loud at the start of a visit as it is later", a
   const late = await tab.run(() => recorder.playToEnd())
   expectPeak("a first strike that's late", late, 0.9 * usual, 1.1 * usual)
 })
+
+function removeWebAudio() {
+  for (const name of Object.getOwnPropertyNames(window)) {
+    if (/Audio|^(Gain|Oscillator)Node$/.test(name)) delete window[name]
+  }
+  window.errors = []
+  console.error = (...parts) => errors.push(parts.join(" "))
+  addEventListener("error", event => errors.push(event.message))
+  addEventListener("unhandledrejection", event => errors.push(String(event.reason)))
+}
+
+testInChromium("a browser with no Web Audio can still play and carve", async tab => {
+  await tab.runBeforeEachLoad(removeWebAudio)
+  await tab.load()
+  await tab.press("a")
+  assert(await tab.has("[aria-label=C4] .flash"), "C4 didn't flash")
+  await tab.press("x")
+  assert.equal(await tab.thickness(), 97)
+  await tab.press("c".repeat(76))
+  assert.equal(await tab.words("#progress"), "1 of 8 in tune")
+  assert.deepEqual(await tab.run(() => errors), [])
+  assert(!await tab.has("[role=alert]:not(:empty)"), "the page shows an error")
+})
