@@ -7,8 +7,8 @@ import ./mallet
 import ./marimba { ConcertPitch, Marimba }
 import ./notes { Note }
 import ./player { Player }
+import ./saving
 import ./scraper
-import ./shelf
 import ./speaker { Speaker, WebSpeaker }
 import ./tones { Tones }
 import ./tools { Tools }
@@ -19,17 +19,17 @@ with Speaker = WebSpeaker {}
 
 // No handler, action or task can drop a history by making a new set, or by adopting its own wood.
 claim never uses bars.Bars.new except [workshop.set]
-claim never uses bars.Bars.adopt except [workshop.follow_other_tab]
+claim never uses bars.Bars.adopt except [saving.catch_up]
 
-// Whatever the page saves goes through the functions that put it where it outlasts a crash.
-claim never uses Storage.set except [shelf.save, shelf.save_pitch]
+// Whatever the page saves goes through the one function that says where and when it may.
+claim never uses Storage.set except [saving.save]
 
 view Page() {
   <main class="dark" on.keydown={controls.press_key(event)}>
     <header class="masthead">
       <h1>"Carve a Marimba"</h1>
       <p>"Eight rough bars that clunk. Shave their undersides until they sing."</p>
-      <strong id="progress" role="status" aria-busy={shelf.is_recovering}>
+      <strong id="progress" role="status" aria-busy={saving.is_recovering}>
         "{workshop.tuned_count} of {Note.all.size} in tune"
       </strong>
     </header>
@@ -53,7 +53,7 @@ view Page() {
       <Player/>
     </section>
     <Guide/>
-    if shelf.has_failed {
+    if saving.has_failed {
       <p class="alert danger unsaved" role="alert">
         "Your carving couldn't be saved on this device."
       </p>
