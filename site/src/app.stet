@@ -13,6 +13,7 @@ import ./speaker { Speaker, WebSpeaker }
 import ./tones { Tones }
 import ./tools { Tools }
 import ./wood
+import ./workers
 import ./workshop
 
 with Speaker = WebSpeaker {}
@@ -96,7 +97,7 @@ view Outlook() {
   <p id="outlook" role="status" aria-busy={workshop.carver is not none}>
     if not workshop.offsets.is_in_tune() {
       match lookout.outlook {
-        none if lookout.needs_network(:ahead) => {
+        none if workers.needs_network(:outlook) => {
           "The outlook needs the network, and will wait for it."
         }
         none => "Looking ahead…"

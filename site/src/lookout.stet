@@ -3,6 +3,7 @@ import worker
 import ./course { Course, Outlook }
 import ./notes { Goal, Note }
 import ./wood { Profile }
+import ./workers { Errand }
 import ./workshop
 
 // The latest course that was found for each bar. It only answers for the wood along it, and at its
@@ -25,23 +26,18 @@ live next_unknown = if @outlook is none {
   Note.all.first_where(bar => outlook_of(bar) is none and workshop.profile_of(bar) != bar.blank())
 }
 
-// Each of the two tasks needs a worker, whose script comes over the network.
-pub type Job = ahead | back
-
-var stalled = Set<Job>()
-
-pub fn needs_network(job: Job) -> Bool { @stalled.has(job) }
+// One shaving is often followed by another.
+const pause_after_shaving = 200ms
 
 // A change of wood doesn't restart this, or it would never catch up with the apprentice.
 task look_ahead {
   run while @next_unknown is not none
 
   loop {
-    // One shaving is often followed by another.
-    await sleep(200ms)
+    await sleep(pause_after_shaving)
     bar = @next_unknown else return
     (goal, profile) = (workshop.goal_of(bar), workshop.profile_of(bar))
-    keep(bar, await work_out(:ahead, goal, profile, @courses[Int(bar)]))
+    keep(bar, await work_out(:outlook, goal, profile, @courses[Int(bar)]))
   }
 }
 
@@ -60,39 +56,20 @@ task look_back {
   var latest = @courses[Int(workshop.note)]
   while workshop.wood_to_try() is some(profile) {
     goal = workshop.goal
-    found = await work_out(:back, goal, profile, latest)
+    found = await work_out(:search, goal, profile, latest)
     workshop.go_on_searching(found)
     keep(goal.note, found)
     latest = found
   }
 }
 
-fn work_out(job: Job, goal: Goal, take profile: Profile, take known: Course?) -> Course {
+fn work_out(errand: Errand, goal: Goal, take profile: Profile, take known: Course?) -> Course {
   loop {
-    await wait_for_worker(job)
+    await workers.wait_for_worker(errand)
     if await worker.run(() => course.of(goal, profile, known: known)) is some(found) {
       return found
     }
   }
-}
-
-// A request that hangs looks just like a long course, so a worker is first asked for something that
-// takes no time. It's then free for the real job.
-fn wait_for_worker(job: Job) {
-  on_exit(() => _ = @stalled.swap_remove(job))
-  while not await race(() => await worker.run(() => true) else false, () => await give_up(job)) {
-    @stalled.add(job)
-    await sleep(2s)
-  }
-}
-
-// The job counts as stalled long before it asks again. A slow network may yet answer, and Chromium
-// holds a second request behind the first for 20 seconds.
-fn give_up(job: Job) -> Bool {
-  await sleep(1.5s)
-  @stalled.add(job)
-  await sleep(25s)
-  false
 }
 
 // A course that the bar has left in the meantime mustn't replace one that it has gone back to.

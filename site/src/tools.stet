@@ -3,6 +3,7 @@ import icons { Icon }
 import ./lookout
 import ./player
 import ./scraper
+import ./workers
 import ./workshop
 
 table Stage | title: Str                | words: Str {
@@ -64,11 +65,11 @@ view Retreat() {
   <p
     id="search"
     role="status"
-    aria-busy={workshop.is_searching and not lookout.needs_network(:back)}
+    aria-busy={workshop.is_searching and not workers.needs_network(:search)}
   >
     match workshop.search {
       none => {}
-      some(:looking(_)) if lookout.needs_network(:back) => {
+      some(:looking(_)) if workers.needs_network(:search) => {
         "Back on course needs the network. Press again to stop."
       }
       some(:looking(count)) => {
