@@ -98,8 +98,7 @@ pub fn Bars.put_on_bench(edit self, bar: Note) {
   claim has_same_wood_and_history(@of(old @note), old @bench())
 
   if bar == @note { return }
-  @end_stroke()
-  @search = none
+  @end_stroke_and_search()
   @note = bar
 }
 
@@ -113,7 +112,7 @@ pub fn Bars.choose_pitch(edit self, pitch: Pitch) {
   }
 
   if pitch == @pitch { return }
-  @call_off_search()
+  @end_stroke_and_search()
   @pitch = pitch
 }
 
@@ -153,8 +152,7 @@ pub fn Bars.shave(edit self, center: Section) -> Bool {
 pub fn Bars.start_over(edit self, blank: Profile) {
   claim @carver is none and @bench().profile == blank
 
-  @end_stroke()
-  @search = none
+  @end_stroke_and_search()
   @carvings[Int(@note)].start_over(blank)
 }
 
@@ -253,7 +251,8 @@ fn Bars.look_past(edit self, count: Shavings) {
   @search = if count < @bench().shavings() { :looking(count + 1) } else { :found_nothing }
 }
 
-pub fn Bars.call_off_search(edit self) {
+// This also clears what a finished search found.
+pub fn Bars.end_stroke_and_search(edit self) {
   claim @search is none and @carver is none and has_same_wood_and_history(@bench(), old @bench())
 
   @end_stroke()
@@ -276,7 +275,7 @@ pub fn Bars.adopt(edit self, bar: Note, theirs: SavedBar) -> Bool {
 
   mine = saves.of(@of(bar))
   if theirs == mine or theirs == mine.wood_alone() { return false }
-  if bar == @note { @call_off_search() }
+  if bar == @note { @end_stroke_and_search() }
   @carvings[Int(bar)] = theirs.opened()
   true
 }

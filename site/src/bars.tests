@@ -44,7 +44,7 @@ test "a course that comes after the search has moved on, or been called off, cha
   set.go_on_searching(course.of(Note.d4.at(:a440), dug(62)))
   expect set.search == Search.looking(1)
   set.go_on_searching(course.of(Note.c4.at(:a440), dug(62)))
-  set.call_off_search()
+  set.end_stroke_and_search()
   set.go_on_searching(course.of(Note.c4.at(:a440), dug(61)))
   expect set.search is none and set.bench().profile == dug(63)
 }

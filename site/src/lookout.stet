@@ -43,7 +43,7 @@ task look_ahead {
 
 pub fn toggle_search() {
   if workshop.is_searching {
-    workshop.call_off_search()
+    workshop.end_stroke_and_search()
   } else if @courses[Int(workshop.note)] is some(known) {
     workshop.begin_search(known)
   }

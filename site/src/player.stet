@@ -4,7 +4,7 @@ import ./mallet
 import ./tunes { Tune }
 
 pub var tune: Tune? = none
-var is_uncarved = false
+var plays_uncarved_bars = false
 
 pub fn toggle(chosen: Tune) {
   @tune = if @tune == chosen { none } else { chosen }
@@ -18,7 +18,7 @@ task play {
   loop {
     for chord in playing.chords() {
       for note in chord {
-        if @is_uncarved { mallet.strike_uncarved(note) } else { mallet.strike(note) }
+        if @plays_uncarved_bars { mallet.strike_uncarved(note) } else { mallet.strike(note) }
       }
 
       // A late step shortens the next wait, but a long stall isn't made up for with a rush of
@@ -39,7 +39,7 @@ pub view Player() {
       </button>
     }
     <label>
-      <input type="checkbox" role="switch" checked={edit @is_uncarved}/>
+      <input type="checkbox" role="switch" checked={edit @plays_uncarved_bars}/>
       "Play it on uncarved bars"
     </label>
   </div>

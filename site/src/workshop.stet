@@ -90,4 +90,4 @@ pub fn go_on_searching(found: Course) {
 }
 
 pub fn wood_to_try() -> Profile? { @set.wood_to_try() }
-pub fn call_off_search() { @set.call_off_search() }
+pub fn end_stroke_and_search() { @set.end_stroke_and_search() }
