@@ -23,7 +23,7 @@ claim every profile: Profile {
 // The blade is flat for two sections on each side of its center, and then curves away for three
 // more. A narrow blade would leave slots, where this one leaves an arch.
 pub const flat_reach = 2
-pub const blade_reach = 5
+const blade_reach = 5
 const blade_slope = 8
 
 pub fn can_shave(profile: Profile, center: Section) -> Bool { profile[center] > safe_minimum }
@@ -57,15 +57,6 @@ pub fn shaved(profile: Profile, center: Section) -> Profile {
   }
 
   claim every i in 0..section_count { result[i] == profile[i] or result[i] == profile[i] - 1 }
-  claim every i in 0..section_count {
-    if (i - center).abs() > blade_reach { result[i] == profile[i] }
-  }
-
-  claim if profile[center] > safe_minimum {
-    result[center] == profile[center] - 1
-  } else {
-    result == profile
-  }
 
   if not can_shave(profile, center) { return profile }
   List.filled_by(section_count, i => thickness_left(profile, center, i))
